@@ -1,0 +1,19 @@
+# Notes
+
+## Open questions
+SPEC.md is a brief, so these were decided here. The owner may want them otherwise.
+- **How far does a bark carry?** To the six mounds around the barker, unless a ridge is in between.
+- **How much breath is there?** Up to two barks a dog, for the whole game. Resting gives none back.
+- **How tight is the hawk?** It lands right after the last beat of the shortest schedule, so there's
+  no beat to spare. To make up for that, undoing a beat is free.
+- **Is it a collision if the listener was already warned?** No. It loses nothing, so it isn't marked.
+
+## Rules that must always hold
+1. A dog is warned when exactly one bark reaches it on a beat, and in no other way. Only the lookout
+   starts out warned, and nobody forgets.
+2. No dog barks until the beat after it was warned.
+3. No dog barks more often than its breath allows.
+4. Every town that I'm given can be saved before the hawk lands.
+5. I win if everyone is warned when the hawk lands, and I get no beat after that.
+6. The map tells the truth about who hears whom, who is warned and where calls collided.
+7. A hint never leads me to a loss, and a move that's refused costs me nothing.
