@@ -1,4 +1,5 @@
 // Small towns for the tests, and a short way to write dogs' names.
+import ./alarm { Alarm }
 import ./town { Breath, Dog, DogId, Ridge, Spot, Town, dog_named }
 
 // Reads a town from rows in which each digit is a dog's breath, and its column is the mound's x.
@@ -31,3 +32,12 @@ pub fn ids(letters: Str) -> List<DogId> { letters.bytes.map(letter => id(letter)
 //  B C
 // D E F    Only B reaches D, and only C reaches F, but both of them reach E.
 pub fn triangle() -> Town { sketch(["  1", " 2 1", "0 0 0"]) }
+
+pub fn beat(letters: Str) -> Set<DogId> { Set.of(ids(letters)) }
+
+// Plays the beats, each of which is written as its barkers' names.
+pub fn played(town: Town, beats: [Str]) -> Alarm {
+  var alarm = Alarm.new(town)
+  for letters in beats { alarm.bark(beat(letters)) }
+  alarm
+}
