@@ -1,0 +1,141 @@
+// Finds the quickest way to warn a town. The search works on bit masks for speed, and whatever it
+// finds is then played on a real Alarm, so a slip here can't produce a schedule that breaks a rule.
+import ./alarm { Alarm, has_been_told }
+import ./town { DogId, Town }
+
+// A set of dogs, with one bit for each.
+type Pack = u32
+
+fn only(dog: Int) -> Pack { u32(1) << dog }
+
+fn pack_where(town: Town, belongs: fn(DogId) -> Bool) -> Pack {
+  var pack: Pack = 0
+  for dog in town.everyone() {
+    if belongs(dog) { pack |= only(dog) }
+  }
+
+  pack
+}
+
+// All that matters about a game so far.
+data Position { warned: Pack, can_bark: Pack, can_bark_twice: Pack }
+
+// Some barkers, and which of the dogs that aren't yet warned hear them.
+data Chorus { barkers: Pack = 0, heard_once: Pack = 0, heard_more: Pack = 0 }
+
+fn Chorus.joined_by(self, dog: Int, listeners: Pack) -> Chorus {
+  heard_more = @heard_more | (@heard_once & listeners)
+  heard_once = (@heard_once | listeners) & ~heard_more
+  Chorus { barkers: @barkers | only(dog), heard_once, heard_more }
+}
+
+fn Position.after(self, chorus: Chorus) -> Position {
+  Position {
+    warned: @warned | chorus.heard_once,
+    can_bark: (@can_bark & ~chorus.barkers) | @can_bark_twice,
+    can_bark_twice: @can_bark_twice & ~chorus.barkers,
+  }
+}
+
+type Search {
+  earshot: List<Pack>,  // For each dog, those who hear it.
+  everyone: Pack,
+  dead_ends: Set<(Position, Int)> = Set(),  // Each is known to be lost with that many beats left.
+}
+
+fn Search.new(town: Town) -> Search {
+  Search {
+    earshot: town.everyone().map(barker => pack_where(town, dog => town.hears(dog, barker))),
+    everyone: pack_where(town, _ => true),
+  }
+}
+
+// Whether the warning could get everywhere in time even if barks never collided.
+fn Search.is_in_reach(self, position: Position, beats_left: Int) -> Bool {
+  var reached = position.warned
+  for _ in 0..beats_left {
+    barkers = reached & position.can_bark
+    for dog, listeners in @earshot {
+      if (barkers & only(dog)) != 0 { reached |= listeners }
+    }
+  }
+
+  reached == @everyone
+}
+
+// Whether each of the barkers is the only one that some listener hears.
+fn Search.has_no_idler(self, chorus: Chorus) -> Bool {
+  for dog, listeners in @earshot {
+    if (chorus.barkers & only(dog)) != 0 and (listeners & chorus.heard_once) == 0 { return false }
+  }
+
+  true
+}
+
+// Lists the beats worth trying, with those that warn the most first. One with an idler is left out,
+// since without that dog it warns at least the same listeners and saves a bark. More barkers can't
+// put an idler back to use, so it's safe to drop such a chorus while it's still being built.
+fn Search.choruses(self, position: Position) -> List<Chorus> {
+  var found: List<Chorus> = [Chorus {}]
+  for dog, listeners in @earshot {
+    if (position.warned & position.can_bark & only(dog)) == 0 { continue }
+    larger = found.map(chorus => chorus.joined_by(dog, listeners & ~position.warned))
+    found.append(larger.filter(chorus => @has_no_idler(chorus)))
+  }
+
+  found[1..].sorted_by(chorus => -chorus.heard_once.count_ones())
+}
+
+// Returns the barkers for each beat of a win, or none if there's no win in that many beats.
+fn Search.win(edit self, position: Position, beats_left: Int) -> List<Pack>? {
+  if position.warned == @everyone { return List<Pack>() }
+  if not @is_in_reach(position, beats_left) or @dead_ends.has((position, beats_left)) {
+    return none
+  }
+
+  for chorus in @choruses(position) {
+    if @win(position.after(chorus), beats_left - 1) is some(rest) { return [chorus.barkers] + rest }
+  }
+
+  @dead_ends.add((position, beats_left))
+  none
+}
+
+fn shortest_win(alarm: Alarm, beats_left: Int) -> List<Pack>? {
+  var search = Search.new(alarm.town)
+  position = Position {
+    warned: pack_where(alarm.town, dog => alarm.is_warned(dog)),
+    can_bark: pack_where(alarm.town, dog => alarm.breath_left(dog) >= 1),
+    can_bark_twice: pack_where(alarm.town, dog => alarm.breath_left(dog) == 2),
+  }
+
+  for beat_count in 0..=beats_left {
+    if search.win(position, beat_count) is some(schedule) { return schedule }
+  }
+
+  none
+}
+
+// Plays on until everyone is warned, in as few beats as possible. Returns none if that can't be
+// done by the end of `last_beat`, which counts the beats that were already played too.
+pub fn finish(start: Alarm, last_beat: Size) -> Alarm? {
+  claim if result is some(done) {
+    done.town == start.town
+      and start.beats.size <= done.beats.size <= last_beat
+      and identical(done.beats[..start.beats.size], start.beats)
+      and every dog in 0..done.town.dogs.size { has_been_told(done.town, done.beats, dog) }
+  }
+
+  schedule = try shortest_win(start, last_beat - start.beats.size)
+  var alarm = start
+  for barkers in schedule {
+    beat = Set.of(start.town.everyone().filter(dog => (barkers & only(dog)) != 0))
+    alarm.bark(beat) catch _ { panic("the search chose a dog that can't bark") }
+  }
+
+  if alarm.beats.size > last_beat or not alarm.is_everyone_warned() {
+    panic("the search's schedule doesn't warn everyone in time")
+  }
+
+  alarm
+}
