@@ -3,6 +3,13 @@
 import ./alarm { Alarm, has_been_told }
 import ./town { DogId, Town }
 
+// A way to play without thinking much. A town makes a good puzzle if these don't save it.
+pub type Habit =
+  | all_at_once    // Every dog barks as soon as it can, if anyone who hears it needs the warning.
+  | one_bark_each  // No dog barks twice.
+  | greedy         // Each beat warns as many dogs as it can.
+  | no_collisions  // No beat confuses anyone.
+
 // A set of dogs, with one bit for each.
 type Pack = u32
 
@@ -29,6 +36,8 @@ fn Chorus.joined_by(self, dog: Int, listeners: Pack) -> Chorus {
   Chorus { barkers: @barkers | only(dog), heard_once, heard_more }
 }
 
+fn Chorus.gain(self) -> Int { @heard_once.count_ones() }
+
 fn Position.after(self, chorus: Chorus) -> Position {
   Position {
     warned: @warned | chorus.heard_once,
@@ -40,13 +49,15 @@ fn Position.after(self, chorus: Chorus) -> Position {
 type Search {
   earshot: List<Pack>,  // For each dog, those who hear it.
   everyone: Pack,
+  habit: Habit?,  // If there's one, the search only tries what a player with that habit would.
   dead_ends: Set<(Position, Int)> = Set(),  // Each is known to be lost with that many beats left.
 }
 
-fn Search.new(town: Town) -> Search {
+fn Search.new(town: Town, habit: Habit?) -> Search {
   Search {
     earshot: town.everyone().map(barker => pack_where(town, dog => town.hears(dog, barker))),
     everyone: pack_where(town, _ => true),
+    habit,
   }
 }
 
@@ -83,7 +94,29 @@ fn Search.choruses(self, position: Position) -> List<Chorus> {
     found.append(larger.filter(chorus => @has_no_idler(chorus)))
   }
 
-  found[1..].sorted_by(chorus => -chorus.heard_once.count_ones())
+  found[1..].sorted_by(chorus => -chorus.gain())
+}
+
+fn Search.full_chorus(self, position: Position) -> Chorus {
+  var chorus = Chorus {}
+  for dog, in_earshot in @earshot {
+    listeners = in_earshot & ~position.warned
+    if (position.warned & position.can_bark & only(dog)) != 0 and listeners != 0 {
+      chorus = chorus.joined_by(dog, listeners)
+    }
+  }
+
+  chorus
+}
+
+fn Search.choices(self, position: Position) -> List<Chorus> {
+  choruses = @choruses(position)
+  match @habit {
+    none | some(:one_bark_each) => choruses  // That habit limits the breath, and not the beats.
+    some(:all_at_once) => [@full_chorus(position)]
+    some(:greedy) => choruses.filter(chorus => chorus.gain() == choruses[0].gain())
+    some(:no_collisions) => choruses.filter(chorus => chorus.heard_more == 0)
+  }
 }
 
 // Returns the barkers for each beat of a win, or none if there's no win in that many beats.
@@ -93,7 +126,7 @@ fn Search.win(edit self, position: Position, beats_left: Int) -> List<Pack>? {
     return none
   }
 
-  for chorus in @choruses(position) {
+  for chorus in @choices(position) {
     if @win(position.after(chorus), beats_left - 1) is some(rest) { return [chorus.barkers] + rest }
   }
 
@@ -101,14 +134,23 @@ fn Search.win(edit self, position: Position, beats_left: Int) -> List<Pack>? {
   none
 }
 
-fn shortest_win(alarm: Alarm, beats_left: Int) -> List<Pack>? {
-  var search = Search.new(alarm.town)
-  position = Position {
+fn position_of(alarm: Alarm) -> Position {
+  Position {
     warned: pack_where(alarm.town, dog => alarm.is_warned(dog)),
     can_bark: pack_where(alarm.town, dog => alarm.breath_left(dog) >= 1),
     can_bark_twice: pack_where(alarm.town, dog => alarm.breath_left(dog) == 2),
   }
+}
 
+pub fn can_win_by_habit(town: Town, habit: Habit, beat_count: Size) -> Bool {
+  var search = Search.new(town, habit), position = position_of(Alarm.new(town))
+  if habit is :one_bark_each { position.can_bark_twice = 0 }
+  search.win(position, beat_count) is not none
+}
+
+fn shortest_win(alarm: Alarm, beats_left: Int) -> List<Pack>? {
+  var search = Search.new(alarm.town, none)
+  position = position_of(alarm)
   for beat_count in 0..=beats_left {
     if search.win(position, beat_count) is some(schedule) { return schedule }
   }

@@ -1,23 +1,25 @@
 import random
 import ./samples { beat, played, sketch, triangle }
 
-// The slow and obvious search: it tries every set of the dogs that can bark, including none.
-fn can_win_plainly(alarm: Alarm, last_beat: Int) -> Bool {
-  if alarm.is_everyone_warned() { return true }
-  if alarm.beats.size == last_beat { return false }
-
+// Plays each set of the dogs that can bark, including none.
+fn every_next_beat(alarm: Alarm) -> List<Alarm> {
   var choices: List<List<DogId>> = [[]]
   for dog in alarm.town.everyone().filter(dog => alarm.refusal(dog) is none) {
     choices.append(choices.map(others => others + [dog]))
   }
 
-  for barkers in choices {
+  choices.map(barkers => {
     var next = alarm
     next.bark(Set.of(barkers))
-    if can_win_plainly(next, last_beat) { return true }
-  }
+    next
+  })
+}
 
-  false
+// The slow and obvious search.
+fn can_win_plainly(alarm: Alarm, last_beat: Int) -> Bool {
+  if alarm.is_everyone_warned() { return true }
+  alarm.beats.size < last_beat
+    and every_next_beat(alarm).any(next => can_win_plainly(next, last_beat))
 }
 
 // Three rows of three, with any breath, lookout and ridges.
@@ -62,3 +64,48 @@ test "a dog barks again if it has the breath" {
 expect finish(played(sketch(["1"]), []), 0)?.beats == []
 expect finish(played(sketch(["1 1"], ridges: ["AB"]), []), 9) is none
 expect finish(played(sketch(["1 1"]), ["A", ""]), 1) is none
+
+expect can_win_by_habit(sketch(["1 1 0"]), each(Habit.all), 2)
+
+test "barking all at once loses a town that can be saved" {
+  // B and C both reach E, and neither has the breath to try again.
+  fork = sketch(["  1", " 1 1", "0 0 0"])
+  expect finish(Alarm.new(fork), 3) is not none
+  expect not can_win_by_habit(fork, :all_at_once, 3)
+}
+
+// The same search as above, for a player who keeps to a habit.
+fn can_win_plainly_by(habit: Habit, alarm: Alarm, last_beat: Int) -> Bool {
+  if alarm.is_everyone_warned() { return true }
+  if alarm.beats.size == last_beat { return false }
+
+  outcomes = every_next_beat(alarm)
+  now = alarm.beats.size
+  most = outcomes.map(next => next.news(now).warned.size).max()
+  needed = alarm.town.everyone().filter(barker => {
+    alarm.refusal(barker) is none
+      and alarm.town.everyone()
+        .any(dog => alarm.town.hears(dog, barker) and not alarm.is_warned(dog))
+  })
+
+  outcomes.any(next => {
+    news = next.news(now)
+    is_allowed = match habit {
+      :all_at_once => news.barkers == needed
+      :one_bark_each => not alarm.beats.any(earlier => earlier.has_any(next.beats[now]))
+      :greedy => news.warned.size == most
+      :no_collisions => news.confused.is_empty()
+    }
+
+    is_allowed and can_win_plainly_by(habit, next, last_beat)
+  })
+}
+
+test "agrees with trying everything that a habit allows" {
+  habit = each(Habit.all)
+  for seed in 0..60 {
+    var rng = random.new(seed)
+    town = small_town(edit rng)
+    expect can_win_by_habit(town, habit, 3) == can_win_plainly_by(habit, Alarm.new(town), 3)
+  }
+}
