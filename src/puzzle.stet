@@ -1,0 +1,94 @@
+// The levels, and the choice of a town that's worth playing at each.
+import random
+import ./alarm { Alarm, has_been_told }
+import ./landscape { Plot, random_town }
+import ./solver { Habit, can_win_by_habit, finish }
+import ./town { Town }
+
+pub const last_level = 5
+
+pub type Level = Int where 1 <= it <= last_level
+
+pub data Lesson {
+  title: Text,
+  advice: Text,
+  plot: Plot,
+  fewest_beats: Size,
+  most_beats: Size,
+  defeats: List<Habit>,  // None of these can save the town in time, which makes the advice true.
+}
+
+const lessons: List<Lesson> = [
+  Lesson {
+    title: "Take Turns",
+    advice: "If every dog barks as soon as it can, the hawk wins.",
+    plot: Plot { columns: 4, rows: 3, dog_count: 9, ridge_count: 1 },
+    fewest_beats: 3,
+    most_beats: 3,
+    defeats: [:all_at_once],
+  },
+  Lesson {
+    title: "Second Wind",
+    advice: "Some dog will have to bark twice.",
+    plot: Plot { columns: 5, rows: 3, dog_count: 13, ridge_count: 2 },
+    fewest_beats: 4,
+    most_beats: 4,
+    defeats: [:all_at_once, :one_bark_each],
+  },
+  Lesson {
+    title: "The Long Way Round",
+    advice: "Warning as many dogs as you can on each beat won't be enough.",
+    plot: Plot { columns: 5, rows: 4, dog_count: 17, ridge_count: 3 },
+    fewest_beats: 4,
+    most_beats: 5,
+    defeats: [:all_at_once, :greedy],
+  },
+  Lesson {
+    title: "Crosstalk",
+    advice: "There's no time to be polite. Some calls will have to collide.",
+    plot: Plot { columns: 6, rows: 4, dog_count: 21, ridge_count: 3 },
+    fewest_beats: 5,
+    most_beats: 6,
+    defeats: [:all_at_once, :no_collisions],
+  },
+  Lesson {
+    title: "The Whole Prairie",
+    advice: "You'll need every trick that you've learned.",
+    plot: Plot { columns: 6, rows: 5, dog_count: 26, ridge_count: 4 },
+    fewest_beats: 5,
+    most_beats: 7,
+    defeats: [:all_at_once, :one_bark_each, :greedy, :no_collisions],
+  },
+]
+
+pub fn lesson(level: Level) -> Lesson { lessons[level - 1] }
+
+// A town, and a game in which it was saved. That game is an Alarm, so it kept every rule.
+pub type Puzzle { pub readonly solution: Alarm }
+  // Every town can be saved before the hawk lands.
+  claim every dog in 0..@solution.town.dogs.size {
+    has_been_told(@solution.town, @solution.beats, dog)
+  }
+
+// Returns none if the town can't be saved in that many beats.
+pub fn Puzzle.of(town: Town, most_beats: Size) -> Puzzle? {
+  Puzzle { solution: try finish(Alarm.new(town), most_beats) }
+}
+
+// The hawk lands as soon as this beat is over.
+pub fn Puzzle.last_beat(self) -> Size { @solution.beats.size }
+
+fn Puzzle.teaches(self, lesson: Lesson) -> Bool {
+  @last_beat() >= lesson.fewest_beats
+    and not lesson.defeats.any(habit => can_win_by_habit(@solution.town, habit, @last_beat()))
+}
+
+// The same level and town number always give the same puzzle.
+pub fn generate(level: Level, town_number: u32) -> Puzzle {
+  wanted = lesson(level)
+  var rng = random.stream(town_number, level)
+  loop {
+    puzzle = Puzzle.of(random_town(wanted.plot, edit rng), wanted.most_beats) else continue
+    if puzzle.teaches(wanted) { return puzzle }
+  }
+}
