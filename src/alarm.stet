@@ -83,6 +83,13 @@ pub fn Alarm.bark(edit self, beat: Beat) {
   @beats.push(beat)
 }
 
+// Takes back all but the first beats.
+pub fn Alarm.go_back(edit self, beats_kept: Size) {
+  require beats_kept <= @beats.size
+
+  @beats.truncate(beats_kept)
+}
+
 // Returns the alarm as it was when only this many beats had been played.
 pub fn Alarm.after(self, beat_count: Size) -> Alarm {
   require beat_count <= @beats.size

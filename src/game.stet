@@ -51,7 +51,7 @@ pub fn Game.bark(edit self, beat: Beat) {
 pub fn Game.go_back(edit self, beats_kept: Size) {
   require beats_kept <= @alarm.beats.size
 
-  @alarm = @alarm.after(beats_kept)
+  @alarm.go_back(beats_kept)
 }
 
 // A way to win that begins with the first `beats_kept` of the player's own beats.
