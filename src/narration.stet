@@ -1,0 +1,97 @@
+// The game's words. Nothing here changes a game.
+import ./alarm { News, Refusal }
+import ./command { Word }
+import ./game { Game }
+import ./picture { draw, legend }
+import ./town { DogId, name }
+
+pub const introduction = """
+  ONE BARK AT A TIME
+  A hawk is coming, and only one prairie dog has seen it. Warn the whole town.
+  On each beat, type the letters of the dogs that bark, such as "a" or "b d".
+  A dog that hears one bark is warned. A dog that hears two learns nothing.
+  Type help for the rest.
+  """
+
+const rules = """
+  Warn every dog before the hawk lands. It can always be done.
+  - A bark reaches the next mounds along the lines. It can't cross a ridge.
+  - A dog is warned on a beat when exactly one bark reaches it. Two or more
+    collide, and it learns nothing.
+  - A dog can bark from the beat after it's warned.
+  - The number on a mound is how many barks its dog has left.
+  """
+
+pub fn help() -> Text {
+  var text = "{rules}\n\n  b d      make B and D bark together (bd works too)\n"
+  for word in Word.all { text.add("  {word.name.pad_end(8)} {word.meaning}\n") }
+  "{text}\n{legend}"
+}
+
+// Returns "A", "A and B" or "A, B and C".
+pub fn listed(dogs: [DogId]) -> Text {
+  var names = dogs.map(dog => "{name(dog)}")
+  last = names.pop() else return "nobody"
+  if names.is_empty() { last } else { "{names.join(", ")} and {last}" }
+}
+
+pub fn explain(refusal: Refusal) -> Text {
+  match refusal {
+    :no_such_dog(dog) => "There's no dog {name(dog)} in this town. Type help for the commands."
+    :not_warned(dog) => "{name(dog)} hasn't been warned yet, so it can't bark."
+    :out_of_breath(dog) => "{name(dog)} is out of breath."
+  }
+}
+
+// `at` counts beats from 0.
+pub fn report(at: Size, news: News) -> Text {
+  if news.barkers.is_empty() { return "Beat {at + 1}: The town is silent." }
+  verb = if news.barkers.size == 1 { "barks" } else { "bark" }
+  text = "Beat {at + 1}: {listed(news.barkers)} {verb}, warning {listed(news.warned)}."
+  if news.confused.is_empty() { text } else { "{text} Calls collide at {listed(news.confused)}!" }
+}
+
+// The hawk moves one dot closer on each beat.
+fn hawk_track(game: Game) -> Text {
+  track = "{"   ".repeat(game.alarm.beats.size)}~v~{"  .".repeat(game.beats_left())}  TOWN"
+  everyone = game.alarm.town.everyone()
+  warned = everyone.count(dog => game.alarm.is_warned(dog))
+  "Hawk {track}   {game.beats_left().with_noun("beat", "beats")} left, {warned} of {everyone.size} warned"
+}
+
+// Asks for the next beat, or says how the game ended.
+pub fn prompt(game: Game) -> Text {
+  alarm = game.alarm
+  everyone = alarm.town.everyone()
+  match game.outcome() {
+    :saved => "The hawk swoops on empty mounds. Everyone is safe!"
+    :too_late => {
+      unwarned = everyone.filter(dog => not alarm.is_warned(dog))
+      "The hawk lands, and {listed(unwarned)} never got the warning.\nType undo or restart."
+    }
+    :playing => {
+      ready = everyone.filter(dog => alarm.refusal(dog) is none)
+      if ready.is_empty() {
+        return "Every warned dog is out of breath. Type undo or restart."
+      }
+
+      "Who barks on beat {alarm.beats.size + 1}? Ready: {ready.map(dog => "{name(dog)}").join(" ")}"
+    }
+  }
+}
+
+// Shows the town after the latest beat.
+pub fn scene(game: Game) -> Text {
+  alarm = game.alarm
+  (news, caption) = if alarm.beats.is_empty() {
+    (
+      News { barkers: [], warned: [], confused: [] },
+      "{legend}\n\n{name(alarm.town.lookout)} has seen the hawk!",
+    )
+  } else {
+    at = alarm.beats.size - 1
+    (alarm.news(at), report(at, alarm.news(at)))
+  }
+
+  "\n{draw(alarm, news)}\n\n{caption}\n{hawk_track(game)}\n{prompt(game)}"
+}

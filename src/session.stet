@@ -1,0 +1,53 @@
+// One sitting at the game. It takes a command and returns what to print, and uses no ports.
+import ./alarm { Beat, Refusal }
+import ./command { Command }
+import ./game { Game, GameOver }
+import ./narration { explain, help, prompt, scene }
+import ./puzzle { Level, generate, last_level, lesson }
+
+pub type Session { level: Level, town_number: u32, game: Game }
+
+pub fn Session.new(level: Level, town_number: u32) -> Session {
+  Session { level, town_number, game: Game.new(generate(level, town_number)) }
+}
+
+pub fn Session.opening(self) -> Text {
+  taught = lesson(@level)
+  "\nLevel {@level} of {last_level}: {taught.title} (town {@town_number})\n{taught.advice}\n{scene(@game)}"
+}
+
+fn Session.bark(edit self, beat: Beat) -> Text {
+  @game.bark(beat) catch e {
+    return match e {
+      Refusal(reason) => explain(reason)
+      GameOver(_) => prompt(@game)
+    }
+  }
+
+  scene(@game)
+}
+
+fn Session.undo(edit self) -> Text {
+  if @game.alarm.beats.is_empty() { return "There's no beat to take back." }
+  @game.go_back(@game.alarm.beats.size - 1)
+  scene(@game)
+}
+
+fn Session.restart(edit self) -> Text {
+  @game.go_back(0)
+  scene(@game)
+}
+
+pub fn Session.respond(edit self, command: Command) -> Text {
+  match command {
+    :bark(beat) => @bark(beat)
+    :word(:wait) => @bark(Set())
+    :word(:undo) => @undo()
+    :word(:restart) => @restart()
+    :word(:map) => scene(@game)
+    :word(:help) => help()
+    :word(:quit) => "Keep an eye on the sky."
+    :blank => prompt(@game)
+    :unknown => "Type each barker's letter once, as in \"b d\", or type help."
+  }
+}
