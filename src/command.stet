@@ -6,6 +6,8 @@ pub table Word | meaning: Str {
   wait         | "let a beat pass in silence"
   undo         | "take back the last beat"
   restart      | "take back every beat"
+  hint         | "suggest a beat, or say how far to go back"
+  answer       | "show a schedule that saves the town"
   map          | "show the town again"
   help         | "show the rules and this list"
   quit         | "leave the game"

@@ -1,5 +1,5 @@
 // The game's words. Nothing here changes a game.
-import ./alarm { News, Refusal }
+import ./alarm { Alarm, News, Refusal }
 import ./command { Word }
 import ./game { Game }
 import ./picture { draw, legend }
@@ -67,12 +67,12 @@ pub fn prompt(game: Game) -> Text {
     :saved => "The hawk swoops on empty mounds. Everyone is safe!"
     :too_late => {
       unwarned = everyone.filter(dog => not alarm.is_warned(dog))
-      "The hawk lands, and {listed(unwarned)} never got the warning.\nType undo or restart."
+      "The hawk lands, and {listed(unwarned)} never got the warning.\nType undo, restart or hint."
     }
     :playing => {
       ready = everyone.filter(dog => alarm.refusal(dog) is none)
       if ready.is_empty() {
-        return "Every warned dog is out of breath. Type undo or restart."
+        return "Every warned dog is out of breath. Type undo, restart or hint."
       }
 
       "Who barks on beat {alarm.beats.size + 1}? Ready: {ready.map(dog => "{name(dog)}").join(" ")}"
@@ -94,4 +94,20 @@ pub fn scene(game: Game) -> Text {
   }
 
   "\n{draw(alarm, news)}\n\n{caption}\n{hawk_track(game)}\n{prompt(game)}"
+}
+
+pub fn hint(game: Game) -> Text {
+  if game.outcome() is :saved { return prompt(game) }
+  plan = game.plan()
+  wasted = game.alarm.beats.size - plan.beats_kept
+  if wasted > 0 {
+    return "The town can't be saved from here. Undo {wasted.with_noun("beat", "beats")}, and it can."
+  }
+
+  "Try having {listed(plan.win.news(plan.beats_kept).barkers)} bark."
+}
+
+pub fn answer(solution: Alarm) -> Text {
+  reports = List.filled_by(solution.beats.size, at => report(at, solution.news(at)))
+  "One way to save the town, from the start:\n{reports.join("\n")}"
 }

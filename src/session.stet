@@ -2,7 +2,7 @@
 import ./alarm { Beat, Refusal }
 import ./command { Command }
 import ./game { Game, GameOver }
-import ./narration { explain, help, prompt, scene }
+import ./narration { answer, explain, help, hint, prompt, scene }
 import ./puzzle { Level, generate, last_level, lesson }
 
 pub type Session { level: Level, town_number: u32, game: Game }
@@ -44,6 +44,8 @@ pub fn Session.respond(edit self, command: Command) -> Text {
     :word(:wait) => @bark(Set())
     :word(:undo) => @undo()
     :word(:restart) => @restart()
+    :word(:hint) => hint(@game)
+    :word(:answer) => answer(@game.puzzle.solution)
     :word(:map) => scene(@game)
     :word(:help) => help()
     :word(:quit) => "Keep an eye on the sky."

@@ -16,9 +16,9 @@ fn answer_to(lines: [Str]) -> Text {
 }
 
 test "a beat shows the map, the news and the hawk" {
-  answer = answer_to(["a", "b c"])
-  expect answer.contains("!D0!---->e0<----!F0!")
-  expect answer.ends_with("""
+  reply = answer_to(["a", "b c"])
+  expect reply.contains("!D0!---->e0<----!F0!")
+  expect reply.ends_with("""
     Beat 2: B and C bark, warning D and F. Calls collide at E!
     Hawk       ~v~  .  TOWN   1 beat left, 5 of 6 warned
     Who barks on beat 3? Ready: B
@@ -32,19 +32,19 @@ test "a win" {
 }
 
 test "a loss names those who were left out, and allows no more beats" {
-  lost = "The hawk lands, and D, E and F never got the warning.\nType undo or restart."
+  lost = "The hawk lands, and D, E and F never got the warning.\nType undo, restart or hint."
   expect answer_to(["a", "wait", "wait"]).ends_with(lost)
   expect answer_to(["a", "wait", "wait", "b"]) == lost
 }
 
 test "a line that's refused says why, and costs nothing" {
-  (line, answer) = each(
+  (line, reply) = each(
     ("b d", "D hasn't been warned yet, so it can't bark."),
     ("b a", "A is out of breath."),
     ("b z", "There's no dog Z in this town. Type help for the commands."),
     ("b b", "Type each barker's letter once, as in \"b d\", or type help."),
   )
-  expect answer_to(["a", line]) == answer
+  expect answer_to(["a", line]) == reply
   expect answer_to(["a", line, "map"]) == answer_to(["a"])
 }
 
@@ -59,4 +59,24 @@ test "any commands get an answer, and a restart puts everything back" (commands:
   var session = session_after(["a"])
   for command in commands { expect not session.respond(command).is_blank() }
   expect session.restart() == answer_to(["map"])
+}
+
+test "a hint gives the next beat, or says how many to undo" {
+  expect answer_to(["hint"]) == "Try having A bark."
+  expect answer_to(["a", "c", "hint"]) == "Try having B bark."
+  expect answer_to(["a", "b", "b", "hint"])
+    == "The town can't be saved from here. Undo 1 beat, and it can."
+  expect answer_to(["wait", "a", "hint"])
+    == "The town can't be saved from here. Undo 2 beats, and it can."
+  expect answer_to(["a", "c", "b", "hint"]) == answer_to(["a", "c", "b", ""])
+}
+
+test "the answer is given from the start, and leaves the game alone" {
+  expect answer_to(["wait", "answer"]) == """
+    One way to save the town, from the start:
+    Beat 1: A barks, warning B and C.
+    Beat 2: B barks, warning D and E.
+    Beat 3: C barks, warning F.
+    """
+  expect answer_to(["a", "answer", "hint", "map"]) == answer_to(["a"])
 }

@@ -13,3 +13,14 @@ expect_text 'The hawk lands'
 { printf '\377\000\n'; head -c 10000000 /dev/zero | tr '\0' a; printf '\nquit\n'; } | "$PROGRAM" > out
 [ "$(grep -c "Type each barker's letter once" out)" = 2 ]
 expect_text 'Keep an eye on the sky.'
+
+# The answer that's printed wins when it's typed back in, for many towns of each level.
+for level in 1 2 3 4 5; do
+  for town in $(seq 0 9) 4294967295; do
+    echo answer | "$PROGRAM" --level $level --town "$town" > answer
+    sed -n 's/^Beat [0-9]*: \(.*\) barks*, .*/\1/p' answer | sed 's/ and / /' > moves
+    "$PROGRAM" --level $level --town "$town" < moves > out
+    expect_text '0 beats left'
+    expect_text 'Everyone is safe!'
+  done
+done
