@@ -9,6 +9,8 @@ pub table Word | meaning: Str {
   hint         | "suggest a beat, or say how far to go back"
   answer       | "show a schedule that saves the town"
   map          | "show the town again"
+  new          | "play another town at this level"
+  next         | "go on to the next level"
   help         | "show the rules and this list"
   quit         | "leave the game"
 }

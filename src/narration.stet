@@ -64,7 +64,7 @@ pub fn prompt(game: Game) -> Text {
   alarm = game.alarm
   everyone = alarm.town.everyone()
   match game.outcome() {
-    :saved => "The hawk swoops on empty mounds. Everyone is safe!"
+    :saved => "The hawk swoops on empty mounds. Everyone is safe!\nType next to go on, or new for another town like this one."
     :too_late => {
       unwarned = everyone.filter(dog => not alarm.is_warned(dog))
       "The hawk lands, and {listed(unwarned)} never got the warning.\nType undo, restart or hint."

@@ -38,6 +38,16 @@ fn Session.restart(edit self) -> Text {
   scene(@game)
 }
 
+fn Session.move_to(edit self, level: Level, town_number: u32) -> Text {
+  self = Session.new(level, town_number)
+  @opening()
+}
+
+fn Session.next_level(edit self) -> Text {
+  if Level.of(@level + 1) is some(level) { return @move_to(level, @town_number) }
+  "That was the last level, but the prairie is wide.\n{@move_to(@level, @town_number +% 1)}"
+}
+
 pub fn Session.respond(edit self, command: Command) -> Text {
   match command {
     :bark(beat) => @bark(beat)
@@ -47,6 +57,8 @@ pub fn Session.respond(edit self, command: Command) -> Text {
     :word(:hint) => hint(@game)
     :word(:answer) => answer(@game.puzzle.solution)
     :word(:map) => scene(@game)
+    :word(:new) => @move_to(@level, @town_number +% 1)
+    :word(:next) => @next_level()
     :word(:help) => help()
     :word(:quit) => "Keep an eye on the sky."
     :blank => prompt(@game)

@@ -58,7 +58,7 @@ expect answer_to(["help"]).lines().all(line => line.size <= 80)
 test "any commands get an answer, and a restart puts everything back" (commands: List<Command>) {
   var session = session_after(["a"])
   for command in commands { expect not session.respond(command).is_blank() }
-  expect session.restart() == answer_to(["map"])
+  expect session.restart() == scene(Game.new(session.game.puzzle))
 }
 
 test "a hint gives the next beat, or says how many to undo" {
@@ -79,4 +79,12 @@ test "the answer is given from the start, and leaves the game alone" {
     Beat 3: C barks, warning F.
     """
   expect answer_to(["a", "answer", "hint", "map"]) == answer_to(["a"])
+}
+
+test "new keeps the level, and next goes up until the last one" {
+  expect answer_to(["a", "new"]) == Session.new(1, 1).opening()
+  expect answer_to(["a", "next"]) == Session.new(2, 0).opening()
+
+  var session = Session.new(last_level, u32.max_value())
+  expect session.respond(:word(:next)).ends_with(Session.new(last_level, 0).opening())
 }
