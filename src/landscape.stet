@@ -48,6 +48,13 @@ fn ridge_line(spots: [Spot], edit rng: Rng) -> List<Ridge> {
   line
 }
 
+// A ridge that parts nobody is only scenery, so this draws a few and keeps the one that parts most.
+fn blocking_ridge_line(spots: [Spot], dogs: [Dog], edit rng: Rng) -> List<Ridge> {
+  lines = List.filled_by(6, _ => ridge_line(spots, edit rng))
+  best = lines.max_by(line => line.count(ridge => ridge.parts_two_of(dogs)))
+  best else panic("there are lines to choose from")
+}
+
 pub fn random_town(plot: Plot, edit rng: Rng) -> Town {
   spots = plot.spots()
   mounds = rng.sample(spots, plot.dog_count).sorted_by(spot => (spot.y, spot.x))
@@ -56,7 +63,7 @@ pub fn random_town(plot: Plot, edit rng: Rng) -> Town {
     dogs.push(Dog { mound, breath: breaths[rng.below(breaths.size)] })
   }
 
-  for _ in 0..plot.ridge_count { ridges.append(ridge_line(spots, edit rng)) }
+  for _ in 0..plot.ridge_count { ridges.append(blocking_ridge_line(spots, dogs, edit rng)) }
 
   Town { lookout: DogId(rng.below(dogs.size)), dogs, ridges }
 }

@@ -79,8 +79,10 @@ pub fn Puzzle.of(town: Town, most_beats: Size) -> Puzzle? {
 pub fn Puzzle.last_beat(self) -> Size { @solution.beats.size }
 
 fn Puzzle.teaches(self, lesson: Lesson) -> Bool {
+  town = @solution.town
   @last_beat() >= lesson.fewest_beats
-    and not lesson.defeats.any(habit => can_win_by_habit(@solution.town, habit, @last_beat()))
+    and town.ridges.any(ridge => ridge.parts_two_of(town.dogs))
+    and not lesson.defeats.any(habit => can_win_by_habit(town, habit, @last_beat()))
 }
 
 // The same level and town number always give the same puzzle.

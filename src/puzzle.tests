@@ -11,6 +11,9 @@ test "each level's towns take the beats that it says, and no habit that it defea
   puzzle = generate(level, each<u32>(0, 1, u32.max_value()))
   town = puzzle.solution.town
   expect town.dogs.size == wanted.plot.dog_count
+  flat = Town { ..town, ridges: [] }
+  expect town.everyone()
+    .any(a => town.everyone().any(b => flat.hears(a, b) and not town.hears(a, b)))
   expect wanted.fewest_beats <= puzzle.last_beat() <= wanted.most_beats
   expect Puzzle.of(town, puzzle.last_beat() - 1) is none
   for habit in wanted.defeats { expect not can_win_by_habit(town, habit, puzzle.last_beat()) }

@@ -39,6 +39,10 @@ pub fn Ridge.parts(self, a: Spot, b: Spot) -> Bool {
   (@one_side == a and @other_side == b) or (@one_side == b and @other_side == a)
 }
 
+pub fn Ridge.parts_two_of(self, dogs: [Dog]) -> Bool {
+  dogs.any(dog => dog.mound == @one_side) and dogs.any(dog => dog.mound == @other_side)
+}
+
 // Lists every dog, in the order of their names.
 pub fn Town.everyone(self) -> List<DogId> {
   claim result.size == @dogs.size
