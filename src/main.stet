@@ -3,8 +3,10 @@
 // Passes each line of standard input to the session, and prints its answer.
 import cli
 import io
+import system
 import ./command { parse }
 import ./narration { introduction }
+import ./picture { Look }
 import ./puzzle { Level }
 import ./session { Session }
 
@@ -19,6 +21,12 @@ data Options {
 
 Options is cli.Cli { level as "-l --level N", town as "-t --town N" }
 
+fn look() -> Look {
+  is_unwanted = (Env.get("NO_COLOR") is some(value) and not value.is_empty())
+    or (Env.get("TERM") is some(kind) and kind == "dumb")
+  if Terminal.is_terminal(:output) and not is_unwanted { :colored } else { :plain }
+}
+
 fn play(edit session: Session) {
   Console.print(introduction)
   Console.print(session.opening())
@@ -32,7 +40,8 @@ fn play(edit session: Session) {
 
 fn main() -> u8 {
   options = cli.read<Options>("bark") catch e { return cli.report(e) }
-  var session = Session.new(options.level, options.town else u32(1 + Random.below(random_towns)))
+  town_number = options.town else u32(1 + Random.below(random_towns))
+  var session = Session.new(options.level, town_number, look())
   play(edit session) catch e { return io.report(2, "bark: {e}") }
   0
 }

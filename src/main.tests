@@ -1,5 +1,5 @@
 // These tests run the real main on a simulated machine.
-import server/scenarios { run_command }
+import server/scenarios { becomes_true, run_command, start_command }
 import ./puzzle { generate, last_level }
 import ./town { name }
 
@@ -36,5 +36,20 @@ test "a wrong option is refused" with scenarios {
   with_game(() => {
     run = run_command(arguments)
     expect run.exit_code == 2 and run.stdout == ""
+  })
+}
+
+test "a terminal gets an answer as each line is typed, and only a terminal gets color"
+    with scenarios {
+  with_game(() => {
+    expect not run_command("").stdout.contains("\u{1b}")
+
+    game = start_command("", has_terminal: true)
+    expect becomes_true(1s, () => game.terminal_output().contains("Who barks on beat 1?"))
+    game.type_text("wait\n")
+    expect becomes_true(1s, () => game.terminal_output().contains("Who barks on beat 2?"))
+    expect game.terminal_output().contains("\u{1b}[32m[")
+    game.type_text("quit\n")
+    expect game.wait_for_exit(1s) == 0
   })
 }

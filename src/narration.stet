@@ -2,7 +2,7 @@
 import ./alarm { Alarm, News, Refusal }
 import ./command { Word }
 import ./game { Game }
-import ./picture { draw, legend }
+import ./picture { Look, draw, legend }
 import ./town { DogId, name }
 
 pub const introduction = """
@@ -81,7 +81,7 @@ pub fn prompt(game: Game) -> Text {
 }
 
 // Shows the town after the latest beat.
-pub fn scene(game: Game) -> Text {
+pub fn scene(game: Game, look: Look) -> Text {
   alarm = game.alarm
   (news, caption) = if alarm.beats.is_empty() {
     (
@@ -93,7 +93,7 @@ pub fn scene(game: Game) -> Text {
     (alarm.news(at), report(at, alarm.news(at)))
   }
 
-  "\n{draw(alarm, news)}\n\n{caption}\n{hawk_track(game)}\n{prompt(game)}"
+  "\n{draw(alarm, news, look)}\n\n{caption}\n{hawk_track(game)}\n{prompt(game)}"
 }
 
 pub fn hint(game: Game) -> Text {

@@ -8,8 +8,20 @@ pub const legend = """
   ---- in earshot             **** a bark       ^^^^ ridge
   """
 
-// What a character is part of.
-pub type Ink = blank | ridge | earshot | bark | unwarned | warned | just_warned | collision
+// Color only repeats what the characters say.
+pub type Look = plain | colored
+
+// What a character is part of, and the ANSI style that it gets in color.
+table Ink     | style: Str {
+  blank       | "0"
+  ridge       | "33"
+  earshot     | "2"
+  bark        | "1;36"
+  unwarned    | "0"
+  warned      | "32"
+  just_warned | "1;7;32"
+  collision   | "1;7;31"
+}
 
 data Cell { symbol: u8, ink: Ink }
 
@@ -19,6 +31,18 @@ fn Canvas.write(edit self, column: Int, row: Int, text: Str, ink: Ink) {
   @rows.grow_to(row + 1, [])
   @rows[row].grow_to(column + text.size, Cell { symbol: ' ', ink: :blank })
   for offset, symbol in text.bytes { @rows[row][column + offset] = Cell { symbol, ink } }
+}
+
+fn row_text(row: [Cell], look: Look) -> Text {
+  var text = ""
+  for run in row.chunks_by(cell => cell.ink) {
+    symbols = run.map(cell => cell.symbol).utf8_lossy()
+    text.add(
+      if look is :colored { "\u{1b}[{run[0].ink.style}m{symbols}\u{1b}[0m" } else { symbols }
+    )
+  }
+
+  text
 }
 
 // Where a mound's label begins. The margin leaves room for a ridge that passes outside it.
@@ -86,7 +110,7 @@ fn did_carry(news: News, barker: DogId, listener: DogId) -> Bool {
 }
 
 // Draws the alarm as it stands, with the news marked on it.
-pub fn draw(alarm: Alarm, news: News) -> Text {
+pub fn draw(alarm: Alarm, news: News, look: Look = :plain) -> Text {
   town = alarm.town
   var canvas = Canvas {}
   for ridge in town.ridges { canvas.draw_ridge(ridge) }
@@ -98,6 +122,6 @@ pub fn draw(alarm: Alarm, news: News) -> Text {
     }
   }
 
-  lines = canvas.rows.map(row => row.map(cell => cell.symbol).utf8_lossy())
+  lines = canvas.rows.map(row => row_text(row, look))
   lines.join("\n").trim_chars("\n")
 }

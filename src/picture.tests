@@ -82,3 +82,11 @@ test "on every beat, the lines and labels match the game, and the map fits 80 co
     }
   }
 }
+
+test "color changes none of the characters" {
+  alarm = played(triangle(), ["A", "BC"])
+  var picture = draw(alarm, alarm.news(1), :colored)
+  expect picture.contains("\u{1b}[1;7;31m>e0<\u{1b}[0m")
+  for ink in Ink.all { picture = picture.replace("\u{1b}[{ink.style}m", "") }
+  expect picture == draw(alarm, alarm.news(1))
+}

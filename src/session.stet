@@ -3,17 +3,18 @@ import ./alarm { Beat, Refusal }
 import ./command { Command }
 import ./game { Game, GameOver }
 import ./narration { answer, explain, help, hint, prompt, scene }
+import ./picture { Look }
 import ./puzzle { Level, generate, last_level, lesson }
 
-pub type Session { level: Level, town_number: u32, game: Game }
+pub type Session { level: Level, town_number: u32, game: Game, look: Look }
 
-pub fn Session.new(level: Level, town_number: u32) -> Session {
-  Session { level, town_number, game: Game.new(generate(level, town_number)) }
+pub fn Session.new(level: Level, town_number: u32, look: Look = :plain) -> Session {
+  Session { level, town_number, game: Game.new(generate(level, town_number)), look }
 }
 
 pub fn Session.opening(self) -> Text {
   taught = lesson(@level)
-  "\nLevel {@level} of {last_level}: {taught.title} (town {@town_number})\n{taught.advice}\n{scene(@game)}"
+  "\nLevel {@level} of {last_level}: {taught.title} (town {@town_number})\n{taught.advice}\n{scene(@game, @look)}"
 }
 
 fn Session.bark(edit self, beat: Beat) -> Text {
@@ -24,22 +25,22 @@ fn Session.bark(edit self, beat: Beat) -> Text {
     }
   }
 
-  scene(@game)
+  scene(@game, @look)
 }
 
 fn Session.undo(edit self) -> Text {
   if @game.alarm.beats.is_empty() { return "There's no beat to take back." }
   @game.go_back(@game.alarm.beats.size - 1)
-  scene(@game)
+  scene(@game, @look)
 }
 
 fn Session.restart(edit self) -> Text {
   @game.go_back(0)
-  scene(@game)
+  scene(@game, @look)
 }
 
 fn Session.move_to(edit self, level: Level, town_number: u32) -> Text {
-  self = Session.new(level, town_number)
+  self = Session.new(level, town_number, @look)
   @opening()
 }
 
@@ -56,7 +57,7 @@ pub fn Session.respond(edit self, command: Command) -> Text {
     :word(:restart) => @restart()
     :word(:hint) => hint(@game)
     :word(:answer) => answer(@game.puzzle.solution)
-    :word(:map) => scene(@game)
+    :word(:map) => scene(@game, @look)
     :word(:new) => @move_to(@level, @town_number +% 1)
     :word(:next) => @next_level()
     :word(:help) => help()

@@ -4,7 +4,7 @@ import ./samples { triangle }
 
 fn session_after(lines: [Str]) -> Session {
   puzzle = Puzzle.of(triangle(), 9) else panic("the triangle can be saved")
-  var session = Session { level: 1, town_number: 0, game: Game.new(puzzle) }
+  var session = Session { level: 1, town_number: 0, game: Game.new(puzzle), look: :plain }
   for line in lines { _ = session.respond(parse(line)) }
   session
 }
@@ -58,7 +58,7 @@ expect answer_to(["help"]).lines().all(line => line.size <= 80)
 test "any commands get an answer, and a restart puts everything back" (commands: List<Command>) {
   var session = session_after(["a"])
   for command in commands { expect not session.respond(command).is_blank() }
-  expect session.restart() == scene(Game.new(session.game.puzzle))
+  expect session.restart() == scene(Game.new(session.game.puzzle), :plain)
 }
 
 test "a hint gives the next beat, or says how many to undo" {
