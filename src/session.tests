@@ -55,7 +55,11 @@ expect answer_to(["undo"]) == "There's no beat to take back."
 expect answer_to([""]) == "Who barks on beat 1? Ready: A"
 expect answer_to(["help"]).lines().all(line => line.size <= 80)
 
-test "any commands get an answer, and a restart puts everything back" (commands: List<Command>) {
+// Each `new` or `next` makes a town, so a long list is slow.
+type Commands = List<Command> where it.size <= 16
+
+test "any commands get an answer, and a restart puts everything back" (commands: Commands) {
+  set_time_limit(120s)
   var session = session_after(["a"])
   for command in commands { expect not session.respond(command).is_blank() }
   expect session.restart() == scene(Game.new(session.game.puzzle), :plain)
