@@ -22,6 +22,11 @@ const rules = """
   - The number on a mound is how many barks its dog has left.
   """
 
+const victory = """
+  The hawk swoops on empty mounds. Everyone is safe!
+  Type next to go on, or new for another town like this one.
+  """
+
 pub fn help() -> Text {
   var text = "{rules}\n\n  b d      make B and D bark together (bd works too)\n"
   for word in Word.all { text.add("  {word.name.pad_end(8)} {word.meaning}\n") }
@@ -34,6 +39,8 @@ pub fn listed(dogs: [DogId]) -> Text {
   last = names.pop() else return "nobody"
   if names.is_empty() { last } else { "{names.join(", ")} and {last}" }
 }
+
+fn beats(count: Int) -> Text { count.with_noun("beat", "beats") }
 
 pub fn explain(refusal: Refusal) -> Text {
   match refusal {
@@ -56,7 +63,7 @@ fn hawk_track(game: Game) -> Text {
   track = "{"   ".repeat(game.alarm.beats.size)}~v~{"  .".repeat(game.beats_left())}  TOWN"
   everyone = game.alarm.town.everyone()
   warned = everyone.count(dog => game.alarm.is_warned(dog))
-  "Hawk {track}   {game.beats_left().with_noun("beat", "beats")} left, {warned} of {everyone.size} warned"
+  "Hawk {track}   {beats(game.beats_left())} left, {warned} of {everyone.size} warned"
 }
 
 // Asks for the next beat, or says how the game ended.
@@ -64,7 +71,7 @@ pub fn prompt(game: Game) -> Text {
   alarm = game.alarm
   everyone = alarm.town.everyone()
   match game.outcome() {
-    :saved => "The hawk swoops on empty mounds. Everyone is safe!\nType next to go on, or new for another town like this one."
+    :saved => victory
     :too_late => {
       unwarned = everyone.filter(dog => not alarm.is_warned(dog))
       "The hawk lands, and {listed(unwarned)} never got the warning.\nType undo, restart or hint."
@@ -101,7 +108,7 @@ pub fn hint(game: Game) -> Text {
   plan = game.plan()
   wasted = game.alarm.beats.size - plan.beats_kept
   if wasted > 0 {
-    return "The town can't be saved from here. Undo {wasted.with_noun("beat", "beats")}, and it can."
+    return "The town can't be saved from here. Undo {beats(wasted)}, and it can."
   }
 
   "Try having {listed(plan.win.news(plan.beats_kept).barkers)} bark."

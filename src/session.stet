@@ -14,7 +14,8 @@ pub fn Session.new(level: Level, town_number: u32, look: Look = :plain) -> Sessi
 
 pub fn Session.opening(self) -> Text {
   taught = lesson(@level)
-  "\nLevel {@level} of {last_level}: {taught.title} (town {@town_number})\n{taught.advice}\n{scene(@game, @look)}"
+  heading = "Level {@level} of {last_level}: {taught.title} (town {@town_number})"
+  "\n{heading}\n{taught.advice}\n{scene(@game, @look)}"
 }
 
 fn Session.bark(edit self, beat: Beat) -> Text {
