@@ -6,7 +6,7 @@ SPEC.md is a brief, so these were decided here. The owner may want them otherwis
 - **How much breath is there?** Up to two barks a dog, for the whole game. Resting gives none back.
 - **How tight is the hawk?** It lands right after the last beat of the shortest schedule, so there's
   no beat to spare. To make up for that, undoing a beat is free.
-- **Is it a collision if the listener was already warned?** No. It loses nothing, so it isn't marked.
+- **Is it a collision if the listener was already warned?** No. It loses nothing, and isn't marked.
 
 ## Rules that must always hold
 1. A dog is warned when exactly one bark reaches it on a beat, and in no other way. Only the lookout
@@ -17,3 +17,14 @@ SPEC.md is a brief, so these were decided here. The owner may want them otherwis
 5. I win if everyone is warned when the hawk lands, and I get no beat after that.
 6. The map tells the truth about who hears whom, who is warned and where calls collided.
 7. A hint never leads me to a loss, and a move that's refused costs me nothing.
+
+## Other rules that a player would notice
+- A dog with no breath can't bark, and still has to be warned.
+- The map marks the latest beat's collisions, and those barks that reached a dog who needed one.
+- A command's word wins over dogs that spell it: `map` shows the map, and `m a p` makes three bark.
+  `?` means `help`, and `exit` means `quit`.
+- A line that names a dog twice is refused. A blank line repeats the question, and spends no beat.
+- `undo` and `restart` work after the game is won or lost, and `next` works without a win.
+- `new` goes to the next town number. `next` keeps the number, but at level 5 it acts as `new`.
+- Nothing is saved. Quitting or the end of input exits with 0, whether or not the town was saved. A
+  wrong option or input that can't be read exits with 2.
