@@ -16,6 +16,17 @@ test "typing the schedule that set the hawk's arrival wins on the last beat" wit
   })
 }
 
+const readme: [u8] = embed "../README.md"
+
+test "README.md's example is what the game prints" with scenarios {
+  with_game(() => {
+    printed = run_command("--level 1 --town 2", input: "e\nb c h\nd f\n").stdout
+    last_scene = printed.lines().last_items(14)[..13]
+    indented = last_scene.map(line => if line.is_empty() { "" } else { "    {line}" })
+    expect readme.contains("goes wrong:\n\n{indented.join("\n")}\n\n")
+  })
+}
+
 test "quit stops reading" with scenarios {
   with_game(() => {
     run = run_command("--town 3", input: "quit\nhelp\n")
