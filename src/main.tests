@@ -64,3 +64,23 @@ test "a terminal gets an answer as each line is typed, and only a terminal gets 
     expect game.wait_for_exit(1s) == 0
   })
 }
+
+test "a terminal gets no color if NO_COLOR has a value, or if it's dumb" with scenarios {
+  (variables, has_color) = each(
+    ("", true),
+    ("NO_COLOR=", true),
+    ("NO_COLOR=1", false),
+    ("NO_COLOR=0", false),
+    ("TERM=dumb", false),
+  )
+  with_game(() => {
+    game = start_command("{variables} --town 2", has_terminal: true)
+    game.type_text("e\nundo\nrestart\nmap\nnew\nnext\nquit\n")
+    expect game.wait_for_exit(1s) == 0
+
+    // Each command but the last draws a map, and so does the opening.
+    maps = game.terminal_output().split_text("Hawk ").list()
+    expect maps.size == 8
+    expect maps[..7].all(text => text.contains("\u{1b}") == has_color)
+  })
+}
