@@ -1,5 +1,9 @@
+import random
+import ./landscape { Plot, random_town }
+import ./map_reading { expect_true_map }
 import ./puzzle { Level, generate, last_level }
 import ./samples { played, sketch, triangle }
+import ./town { Town }
 
 const no_news = News { barkers: [], warned: [], confused: [] }
 
@@ -36,50 +40,42 @@ test "a ridge replaces the lines that it blocks" {
     """
 }
 
-// Follows the lines on a picture as a player would, and lists the pairs of names that they join.
-fn joined_pairs(picture: Str) -> Set<(DogId, DogId)> {
-  rows = picture.lines()
-  var pairs = Set<(DogId, DogId)>()
-  for y, row in rows {
-    for x, symbol in row.bytes {
-      dog = town.dog_named(symbol) else continue
+test "a bark is marked whichever way it goes, but not on its way to a dog that was warned" {
+  ring = Town { ..sketch([" 0 0", "0 2 0", " 0 0"]), lookout: 3 }
+  first = played(ring, ["D"])
+  expect unindented(draw(first, first.news(0))).replace(`\`, "%") == """
+        !A0!----!B0!
+        /  *    *  %
+       /    *  *    %
+      /      **      %
+    !C0!****[D1]****!E0!
+       %    *  *    /
+        %  *    *  /
+         %*      */
+        !F0!----!G0!
+    """
 
-      // Each trail has its symbol, its cells, and then where it leaves the next dog's name.
-      trails = [
-        ('-', [(3, 0), (4, 0), (6, 0)], (8, 0)),
-        ('\\', [(2, 1), (3, 2), (4, 3)], (4, 4)),
-        ('/', [(-1, 1), (-2, 2), (-3, 3)], (-4, 4)),
-      ]
-      for (stroke, cells, (across, down)) in trails {
-        if cells.all(
-          ((dx, dy)) => rows.get(y + dy)?.get(x + dx) is some(c) and (Char(c) == stroke or c == '*')
-        ) {
-          other = town.dog_named(rows[y + down][x + across]) else panic("a line leads nowhere")
-          pairs.add((dog, other))
-          pairs.add((other, dog))
-        }
-      }
-    }
-  }
-
-  pairs
+  again = played(ring, ["D", "D"])
+  expect not draw(again, again.news(1)).contains("*")
 }
 
-test "on every beat, the lines and labels match the game, and the map fits 80 columns" {
+test "on every beat of a winning game, the map tells the truth and fits 80 columns" {
+  set_time_limit(120s)
   solution = generate(Level(each(1..=last_level)), u32(each(0..4))).solution
-  everyone = solution.town.everyone()
   for at in 0..solution.beats.size {
     alarm = solution.after(at + 1)
-    news = alarm.news(at)
-    picture = draw(alarm, news)
-    pairs = joined_pairs(picture)
-    expect picture.lines().all(line => line.size <= 80)
-    expect picture.count(">") == news.confused.size
-    for dog in everyone {
-      expect everyone.all(other => pairs.has((dog, other)) == alarm.town.hears(dog, other))
-      expect picture.contains("{name(dog)}{alarm.breath_left(dog)}") == alarm.is_warned(dog)
-      expect picture.contains(">{name(dog).lower_ascii()}") == news.confused.has(dog)
-    }
+    expect_true_map(draw(alarm, alarm.news(at)), alarm.town, alarm.beats)
+  }
+}
+
+test "so does the map of any town, however badly it's played" (seed: u32) {
+  var rng = random.new(seed)
+  plot = Plot { columns: 6, rows: 5, dog_count: 26, ridge_count: 4 }
+  var alarm = Alarm.new(random_town(plot, edit rng))
+  for at in 0..5 {
+    ready = alarm.town.everyone().filter(dog => alarm.refusal(dog) is none)
+    alarm.bark(Set.of(ready.filter(_ => rng.chance(0.7))))
+    expect_true_map(draw(alarm, alarm.news(at)), alarm.town, alarm.beats)
   }
 }
 
