@@ -1,3 +1,4 @@
+import random
 import ./command { parse }
 import ./puzzle { Puzzle }
 import ./samples { triangle }
@@ -73,6 +74,58 @@ test "a hint gives the next beat, or says how many to undo" {
   expect answer_to(["wait", "a", "hint"])
     == "The town can't be saved from here. Undo 2 beats, and it can."
   expect answer_to(["a", "c", "b", "hint"]) == answer_to(["a", "c", "b", ""])
+}
+
+// Does what the printed hints say until the game is won, and returns the lines that were typed.
+fn follow_hints(edit session: Session) -> List<Text> {
+  var typed = List<Text>()
+  for _ in 0..=session.game.puzzle.last_beat() {
+    if session.game.outcome() is :saved { break }
+    advice = session.respond(parse("hint"))
+    lines: List<Text> = match advice.words().list() {
+      ["Try", "having", ..] => {
+        names = advice.trim_prefix("Try having ").trim_suffix(" bark.")
+        [names.replace(",", "").replace(" and ", " ")]
+      }
+      ["The", "town", "can't", "be", "saved", "from", "here.", "Undo", count, ..] => {
+        expect typed.is_empty()  // Only the player's own beats may need taking back.
+        List.filled(count.to_int() else panic("a count is a number"), "undo")
+      }
+      else => panic("a hint either names barkers or says to undo")
+    }
+
+    for line in lines { _ = session.respond(parse(line)) }
+    typed.append(lines)
+  }
+
+  expect session.respond(parse("")).contains("Everyone is safe!")
+  typed
+}
+
+test "typing what the hints say wins, where it takes several barkers on a beat" {
+  set_time_limit(120s)
+  var session = Session.new(Level(each(3..=last_level)), each<u32>(2, 3))
+  typed = follow_hints(edit session)
+  expect not typed.has("undo")
+  expect typed.any(line => line.words().count() >= 3)
+}
+
+test "the hints also rescue a player who has barked at random" {
+  set_time_limit(120s)
+  start = Session.new(Level(each(1..=last_level)), 2)
+  var went_back = 0, went_on = 0
+  for seed in 0..20 {
+    var session = copy start, rng = random.new(seed)
+    for _ in 0..=seed % session.game.puzzle.last_beat() {
+      alarm = session.game.alarm
+      ready = alarm.town.everyone().filter(dog => alarm.refusal(dog) is none)
+      _ = session.respond(:bark(Set.of(ready.filter(_ => rng.chance(0.7)))))
+    }
+
+    if follow_hints(edit session).has("undo") { went_back += 1 } else { went_on += 1 }
+  }
+
+  expect went_back > 0 and went_on > 0
 }
 
 test "the answer is given from the start, and leaves the game alone" {
