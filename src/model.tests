@@ -1,6 +1,7 @@
 // The rules once more, written from SPEC.md and NOTES.md for the tests to compare with. It keeps
 // state where Alarm keeps history, and has to stay apart from the game's code: it uses a Town's
 // fields, and none of its methods.
+import ./solver { Habit }
 import ./town { DogId, Town }
 
 pub data Model {
@@ -54,4 +55,58 @@ pub fn Model.bark(edit self, barkers: [DogId]) {
   }
 
   for barker in barkers { @breath[barker] -= 1 }
+}
+
+// The dogs that can bark, and that someone who needs the warning would hear.
+fn Model.helpers(self) -> List<DogId> {
+  @dogs().filter(dog => {
+    @is_warned[dog] and @breath[dog] > 0 and @earshot[dog].any(listener => not @is_warned[listener])
+  })
+}
+
+fn Model.choices(self, habit: Habit?) -> List<List<DogId>> {
+  if habit is some(:all_at_once) { return [@helpers()] }
+  var choices: List<List<DogId>> = [[]]
+  for dog in @helpers() { choices.append(choices.map(others => others + [dog])) }
+
+  if habit is some(:no_collisions) {
+    choices.retain(barkers => @barks_heard(barkers).all(count => count <= 1))
+  } else if habit is some(:greedy) {
+    most = choices.map(barkers => @barks_heard(barkers).count(count => count == 1)).max()
+    choices.retain(barkers => @barks_heard(barkers).count(count => count == 1) == most)
+  }
+
+  choices
+}
+
+// Lists every state that a beat can lead to. A dog that's no more help is given no breath, so that
+// states which differ only in that count as one.
+fn Model.next_states(self, habit: Habit?) -> List<Model> {
+  @choices(habit).map(barkers => {
+    var next = copy self
+    next.bark(barkers)
+    for dog, listeners in @earshot {
+      if listeners.all(listener => next.is_warned[listener]) { next.breath[dog] = 0 }
+    }
+
+    next
+  })
+}
+
+// Tries every choice on every beat, breadth first, with none of the solver's shortcuts. Returns
+// none if no way of playing warns everyone within the limit.
+pub fn Model.fewest_beats(self, limit: Int, habit: Habit? = none) -> Int? {
+  var start = copy self
+  if habit is some(:one_bark_each) { start.breath = @breath.map(barks => min(barks, 1)) }
+
+  var states: List<Model> = [start], seen = Set<(List<Bool>, List<Int>)>()
+  for beat_count in 0..=limit {
+    if states.any(state => not state.is_warned.has(false)) { return beat_count }
+    if beat_count == limit { break }
+    states = states.flat_map(state => {
+      state.next_states(habit).filter(next => seen.add((next.is_warned, next.breath)))
+    })
+  }
+
+  none
 }

@@ -1,4 +1,5 @@
 import crc
+import ./model { Model }
 import ./samples { sketch, triangle }
 import ./town { Spot }
 
@@ -19,6 +20,31 @@ test "each level's towns take the beats that it says, and no habit that it defea
   expect wanted.fewest_beats <= puzzle.last_beat() <= wanted.most_beats
   expect Puzzle.of(town, puzzle.last_beat() - 1) is none
   for habit in wanted.defeats { expect not can_win_by_habit(town, habit, puzzle.last_beat()) }
+}
+
+// What the advice tells the player won't work. This is written out here, apart from `lessons`.
+fn habits_ruled_out(advice: Str) -> List<Habit> {
+  match advice {
+    "If every dog barks as soon as it can, the hawk wins." => [:all_at_once]
+    "Some dog will have to bark twice." => [:one_bark_each]
+    "Warning as many dogs as you can on each beat won't be enough." => [:greedy]
+    "There's no time to be polite. Some calls will have to collide." => [:no_collisions]
+    "You'll need every trick that you've learned." => copy Habit.all
+    else => panic("this advice is new, so say here what it promises")
+  }
+}
+
+test "by the model, each level's advice is true, and the hawk leaves no beat to spare" {
+  set_time_limit(120s)
+  (level, dog_count, fewest, most) =
+    each((1, 9, 3, 3), (2, 13, 4, 4), (3, 17, 4, 5), (4, 21, 5, 6), (5, 26, 5, 7))
+  puzzle = generate(Level(level), u32(each(0..6)))
+  start = Model.new(puzzle.solution.town)
+  expect start.dogs().size == dog_count and fewest <= puzzle.last_beat() <= most
+  expect start.fewest_beats(most) == puzzle.last_beat()
+  for habit in habits_ruled_out(lesson(Level(level)).advice) + [:all_at_once] {
+    expect start.fewest_beats(puzzle.last_beat(), habit) is none
+  }
 }
 
 test "a town's number brings back the same town" {
