@@ -1,4 +1,6 @@
 import random
+import ./model { Model }
+import ./puzzle { Level, generate, last_level }
 import ./samples { beat, played, sketch, triangle }
 
 // Plays each set of the dogs that can bark, including none.
@@ -108,4 +110,45 @@ test "agrees with trying everything that a habit allows" {
     town = small_town(edit rng)
     expect can_win_by_habit(town, habit, 3) == can_win_plainly_by(habit, Alarm.new(town), 3)
   }
+}
+
+test "agrees with the model partway through games of 26 dogs and 7 beats" {
+  set_time_limit(120s)
+  puzzle = generate(last_level, each<u32>(0, 4, 8))
+  town = puzzle.solution.town
+  expect town.dogs.size == 26 and puzzle.last_beat() == 7
+
+  var wins = 0, losses = 0
+  for seed in 0..40 {
+    var rng = random.new(seed), alarm = Alarm.new(town), model = Model.new(town)
+    for _ in 0..=seed % 4 {
+      barkers = alarm.town.everyone().filter(dog => alarm.refusal(dog) is none and rng.chance(0.7))
+      alarm.bark(Set.of(barkers))
+      model.bark(barkers)
+    }
+
+    fewest = model.fewest_beats(7 - alarm.beats.size)
+    expect finish(alarm, 7).map(done => done.beats.size - alarm.beats.size) == fewest
+    if fewest is none { losses += 1 } else { wins += 1 }
+  }
+
+  expect wins >= 5 and losses >= 5
+}
+
+test "agrees with the model on how soon each habit saves the towns of every level" {
+  set_time_limit(120s)
+  beat_counts = List.filled_by(9, count => count)
+  var winners = Set<Habit>()
+  for level in 1..=last_level {
+    for number in u32(1)..5 {
+      town = generate(Level(level), number).solution.town
+      for habit in Habit.all {
+        fewest = Model.new(town).fewest_beats(8, habit)
+        expect beat_counts.first_where(count => can_win_by_habit(town, habit, count)) == fewest
+        if fewest is not none { winners.add(habit) }
+      }
+    }
+  }
+
+  expect winners.size == Habit.all.size
 }
