@@ -14,6 +14,10 @@ pub type Alarm { pub readonly town: Town, pub readonly beats: List<Beat> }
   claim every at, beat in @beats {
     every barker in beat { has_been_told(@town, @beats[..at], barker) }
   }
+  // Only the town's own dogs bark.
+  claim every beat in @beats {
+    every barker in beat { barker < @town.dogs.size }
+  }
   // No dog barks more often than its breath allows.
   claim every dog in 0..@town.dogs.size {
     @beats.count(beat => beat.has(dog)) <= @town.dogs[dog].breath
@@ -59,6 +63,15 @@ pub fn Alarm.breath_left(self, dog: DogId) -> Int {
 
 // Says why a dog can't bark on the next beat, or returns none if it can.
 pub fn Alarm.refusal(self, dog: DogId) -> Refusal? {
+  claim (result == :no_such_dog(dog)) == (dog >= @town.dogs.size)
+  claim if dog < @town.dogs.size {
+    is_told = has_been_told(@town, @beats, dog)
+    has_breath = @beats.count(beat => beat.has(dog)) < @town.dogs[dog].breath
+    (result is none) == (is_told and has_breath)
+      and (result == :not_warned(dog)) == not is_told
+      and (result == :out_of_breath(dog)) == (is_told and not has_breath)
+  }
+
   if dog >= @town.dogs.size { return :no_such_dog(dog) }
   if not @is_warned(dog) { return :not_warned(dog) }
   if @breath_left(dog) == 0 { return :out_of_breath(dog) }
@@ -104,6 +117,7 @@ pub data News { barkers: List<DogId>, warned: List<DogId>, confused: List<DogId>
 // `at` counts beats from 0.
 pub fn Alarm.news(self, at: Size) -> News {
   require at < @beats.size
+  claim every dog: DogId { result.barkers.has(dog) == @beats[at].has(dog) }
   claim every dog: DogId {
     if dog < @town.dogs.size {
       was_told = has_been_told(@town, @beats[..at], dog)

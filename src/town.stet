@@ -51,9 +51,26 @@ pub fn Town.everyone(self) -> List<DogId> {
   List.filled_by(@dogs.size, at => DogId(at))
 }
 
+// The six spots around this one: left and right in its row, and two in each of the rows next to it.
+spec fn is_around(spot: Spot, other: Spot) -> Bool {
+  (other.x - spot.x, other.y - spot.y) is (-2, 0) | (2, 0) | (-1, -1) | (1, -1) | (-1, 1) | (1, 1)
+}
+
+spec fn touches(ridge: Ridge, spot: Spot) -> Bool {
+  spot == ridge.one_side or spot == ridge.other_side
+}
+
 // A bark carries to the next mounds, unless a ridge is in the way. A dog that isn't in the town
 // neither hears nor is heard.
 pub fn Town.hears(self, listener: DogId, barker: DogId) -> Bool {
+  claim result
+    == (listener < @dogs.size
+      and barker < @dogs.size
+      and is_around(@dogs[barker].mound, @dogs[listener].mound)
+      and not any ridge in @ridges {
+        touches(ridge, @dogs[barker].mound) and touches(ridge, @dogs[listener].mound)
+      })
+
   if listener >= @dogs.size or barker >= @dogs.size { return false }
   here = @dogs[listener].mound
   there = @dogs[barker].mound
