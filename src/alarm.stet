@@ -99,6 +99,7 @@ pub fn Alarm.bark(edit self, beat: Beat) {
 // Takes back all but the first beats.
 pub fn Alarm.go_back(edit self, beats_kept: Size) {
   require beats_kept <= @beats.size
+  claim @town == old @town and identical(@beats, (old @beats)[..beats_kept])
 
   @beats.truncate(beats_kept)
 }

@@ -16,7 +16,11 @@ spec fn is_safe(alarm: Alarm) -> Bool {
   every dog in 0..alarm.town.dogs.size { has_been_told(alarm.town, alarm.beats, dog) }
 }
 
-pub fn Game.new(puzzle: Puzzle) -> Game { Game { puzzle, alarm: Alarm.new(puzzle.solution.town) } }
+pub fn Game.new(puzzle: Puzzle) -> Game {
+  claim identical(result.puzzle, puzzle) and result.alarm.beats.is_empty()
+
+  Game { puzzle, alarm: Alarm.new(puzzle.solution.town) }
+}
 
 pub fn Game.beats_left(self) -> Size { @puzzle.last_beat() - @alarm.beats.size }
 
@@ -50,6 +54,8 @@ pub fn Game.bark(edit self, beat: Beat) {
 // Takes back all but the first beats.
 pub fn Game.go_back(edit self, beats_kept: Size) {
   require beats_kept <= @alarm.beats.size
+  claim identical(@alarm.beats, (old @alarm.beats)[..beats_kept])
+  claim identical(@puzzle, old @puzzle)
 
   @alarm.go_back(beats_kept)
 }

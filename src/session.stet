@@ -50,7 +50,40 @@ fn Session.next_level(edit self) -> Text {
   "That was the last level, but the prairie is wide.\n{@move_to(@level, @town_number +% 1)}"
 }
 
+// A beat is played if the game isn't over and each of its dogs can bark. Otherwise it costs
+// nothing.
+spec fn after_beat(game: Game, beat: Beat) -> [Beat] {
+  is_allowed = game.outcome() is :playing and every dog in beat { game.alarm.refusal(dog) is none }
+  if is_allowed { game.alarm.beats + [beat] } else { game.alarm.beats }
+}
+
 pub fn Session.respond(edit self, command: Command) -> Text {
+  // A game is only its puzzle and its beats, so this says all that a command leaves behind.
+  spec was = old @game.alarm.beats
+  claim match command {
+    :bark(beat) => identical(@game.alarm.beats, after_beat(old @game, beat))
+    :word(:wait) => identical(@game.alarm.beats, after_beat(old @game, Set()))
+    :word(:undo) => identical(@game.alarm.beats, was[..max(was.size - 1, 0)])
+    :word(:restart | :new | :next) => @game.alarm.beats.is_empty()
+    :word(:hint | :answer | :map | :help | :quit) | :blank | :unknown =>
+      identical(@game.alarm.beats, was)
+  }
+
+  // Only `new` and `next` leave the town.
+  claim if command is :word(:next) and old @level < last_level {
+    @level == old @level + 1 and @town_number == old @town_number
+  } else if command is :word(:new | :next) {
+    @level == old @level and @town_number == old @town_number +% 1
+  } else {
+    @level == old @level
+      and @town_number == old @town_number
+      and identical(@game.puzzle, old @game.puzzle)
+  }
+
+  claim if command is :word(:new | :next) {
+    identical(@game.puzzle, generate(@level, @town_number))
+  }
+
   match command {
     :bark(beat) => @bark(beat)
     :word(:wait) => @bark(Set())
