@@ -1,7 +1,10 @@
 import random
 import ./command { parse }
+import ./map_reading { expect_true_map }
+import ./model { Model }
 import ./puzzle { Puzzle }
 import ./samples { triangle }
+import ./town { DogId, Town }
 
 fn session_after(lines: [Str]) -> Session {
   puzzle = Puzzle.of(triangle(), 9) else panic("the triangle can be saved")
@@ -64,6 +67,98 @@ test "any commands get an answer, and a restart puts everything back" (commands:
   var session = session_after(["a"])
   for command in commands { expect not session.respond(command).is_blank() }
   expect session.restart() == scene(Game.new(session.game.puzzle), :plain)
+}
+
+fn letters(dogs: [DogId]) -> Text {
+  dogs.map(dog => "ABCDEFGHIJKLMNOPQRSTUVWXYZ"[dog..dog + 1]).join(" ")
+}
+
+// Writes each list such as "A, B and C" as "A B C".
+fn unpunctuated(text: Str) -> Text { text.replace(",", "").replace(" and ", " ") }
+
+fn model_after(town: Town, beats: [Beat]) -> Model {
+  var model = Model.new(town)
+  for beat in beats { model.bark(beat.keys()) }
+  model
+}
+
+fn ready_dogs(model: Model) -> List<DogId> {
+  model.dogs().filter(dog => model.is_warned[dog] and model.breath[dog] > 0)
+}
+
+fn expect_true_report(report: Str, before: Model, number: Int, beat: Beat) {
+  barkers = beat.keys().sorted()
+  heard = before.barks_heard(barkers)
+  warned = before.dogs().filter(dog => heard[dog] == 1)
+  confused = before.dogs().filter(dog => heard[dog] >= 2)
+  var truth = "{letters(barkers)} {if barkers.size == 1 { "barks" } else { "bark" }} warning "
+  truth.add(if warned.is_empty() { "nobody." } else { "{letters(warned)}." })
+  if not confused.is_empty() { truth.add(" Calls collide at {letters(confused)}!") }
+  if barkers.is_empty() { truth = "The town is silent." }
+  expect unpunctuated(report) == "Beat {number}: {truth}"
+}
+
+// Expects all that's printed after a command to be right for a game of these beats.
+fn expect_true_scene(scene: Str, town: Town, beats: [Beat], last_beat: Int) {
+  (picture, some(words)) = scene.cut_text(if beats.is_empty() { "\n\n[A2]" } else { "\n\nBeat" })
+    else panic("a scene has a caption")
+  expect_true_map(picture, town, beats)
+  if beats.last() is some(beat) {
+    before = model_after(town, beats[..beats.size - 1])
+    expect_true_report("Beat{words.cut('\n').0}", before, beats.size, beat)
+  } else {
+    expect words.contains("\n{letters([town.lookout])} has seen the hawk!\n")
+  }
+
+  now = model_after(town, beats)
+  unwarned = now.dogs().filter(dog => not now.is_warned[dog])
+  left = (last_beat - beats.size).with_noun("beat", "beats")
+  question = if unwarned.is_empty() {
+    "The hawk swoops on empty mounds. Everyone is safe!"
+  } else if beats.size == last_beat {
+    "The hawk lands {letters(unwarned)} never got the warning."
+  } else if ready_dogs(now).is_empty() {
+    "Every warned dog is out of breath."
+  } else {
+    "Who barks on beat {beats.size + 1}? Ready: {letters(ready_dogs(now))}\n"
+  }
+
+  warned = "{town.dogs.size - unwarned.size} of {town.dogs.size} warned"
+  expect unpunctuated("{words}\n").contains(" {left} left {warned}\n{question}")
+}
+
+test "through barks, slips, undos and restarts, every screen agrees with the model" {
+  set_time_limit(120s)
+  level = Level(each(1..=last_level))
+  var session = Session.new(level, 2), rng = random.new(level), beats = List<Beat>()
+  town = copy session.game.alarm.town
+  last_beat = session.game.puzzle.last_beat()
+  for _ in 0..150 {
+    now = model_after(town, beats)
+    ready = ready_dogs(now)
+    barkers = now.dogs().filter(dog => rng.chance(if ready.has(dog) { 0.7 } else { 0.01 }))
+    line = match rng.below(12) {
+      0 => "restart"
+      1..=3 => "undo"
+      else => if barkers.is_empty() { "wait" } else { letters(barkers) }
+    }
+
+    played = beats.size
+    if line == "restart" {
+      beats.clear()
+    } else if line == "undo" {
+      _ = beats.pop()
+    } else if played < last_beat
+        and now.is_warned.has(false)
+        and barkers.all(dog => ready.has(dog)) {
+      beats.push(Set.of(barkers))
+    }
+
+    reply = session.respond(parse(line))
+    shown = session.respond(parse("map"))
+    expect (reply == shown) == (beats.size != played or line == "restart")
+    expect_true_scene(shown, town, beats, last_beat)
+  }
 }
 
 test "a hint gives the next beat, or says how many to undo" {
