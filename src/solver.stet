@@ -1,7 +1,9 @@
 // Finds the quickest way to warn a town. The search works on bit masks for speed, and whatever it
 // finds is then played on a real Alarm, so a slip here can't produce a schedule that breaks a rule.
+part proofs/masks
+
 import ./alarm { Alarm, has_been_told }
-import ./town { DogId, Town }
+import ./town { DogId, Town, max_dogs }
 
 // A way to play without thinking much. A town makes a good puzzle if these don't save it.
 pub type Habit =
@@ -16,8 +18,14 @@ type Pack = u32
 fn only(dog: Int) -> Pack { u32(1) << dog }
 
 fn pack_where(town: Town, belongs: fn(DogId) -> Bool) -> Pack {
+  claim every dog in 0..32 {
+    has(result, dog) == (dog < town.dogs.size and belongs(DogId(dog)))
+  }
+
   var pack: Pack = 0
-  for dog in town.everyone() {
+  for at, dog in town.everyone() {
+    invariant every other in 0..32 { has(pack, other) == (other < at and belongs(DogId(other))) }
+
     if belongs(dog) { pack |= only(dog) }
   }
 
@@ -52,6 +60,8 @@ type Search {
   habit: Habit?,  // If there's one, the search only tries what a player with that habit would.
   dead_ends: Set<(Position, Int)> = Set(),  // Each is known to be lost with that many beats left.
 }
+  claim @earshot.size <= max_dogs
+  claim every listeners in @earshot { is_within(listeners, @everyone) }
 
 fn Search.new(town: Town, habit: Habit?) -> Search {
   Search {
@@ -63,11 +73,30 @@ fn Search.new(town: Town, habit: Habit?) -> Search {
 
 // Whether the warning could get everywhere in time even if barks never collided.
 fn Search.is_in_reach(self, position: Position, beats_left: Int) -> Bool {
+  spec is_open = is_winnable(@earshot, @everyone, position, beats_left)
+  claim if is_open { result }
+  claim if beats_left <= 0 { result == (position.warned == @everyone) }
+
   var reached = position.warned
-  for _ in 0..beats_left {
+  for beat in 0..beats_left {
+    invariant if is_open { is_within(reached, @everyone) }
+    invariant if beat == 0 { reached == position.warned }
+    invariant if is_open {
+      can_win(@earshot, @everyone, Position { ..position, warned: reached }, beats_left - beat)
+    }
+
+    spec before = Position { ..position, warned: reached }
     barkers = reached & position.can_bark
     for dog, listeners in @earshot {
+      invariant is_within(before.warned, reached)
+      invariant if is_open { is_within(reached, @everyone) }
+      invariant every other in 0..dog { is_within(audience(@earshot, barkers, other), reached) }
+
       if (barkers & only(dog)) != 0 { reached |= listeners }
+    }
+
+    proof if is_open {
+      flooding_does_as_well(@earshot, @everyone, before, beats_left - beat, reached)
     }
   }
 
