@@ -105,6 +105,10 @@ fn Search.is_in_reach(self, position: Position, beats_left: Int) -> Bool {
 
 // Whether each of the barkers is the only one that some listener hears.
 fn Search.has_no_idler(self, chorus: Chorus) -> Bool {
+  claim result == every dog, listeners in @earshot {
+    not has(chorus.barkers, dog) or (listeners & chorus.heard_once) != 0
+  }
+
   for dog, listeners in @earshot {
     if (chorus.barkers & only(dog)) != 0 and (listeners & chorus.heard_once) == 0 { return false }
   }
@@ -116,11 +120,34 @@ fn Search.has_no_idler(self, chorus: Chorus) -> Bool {
 // since without that dog it warns at least the same listeners and saves a bark. More barkers can't
 // put an idler back to use, so it's safe to drop such a chorus while it's still being built.
 fn Search.choruses(self, position: Position) -> List<Chorus> {
+  claim stands_for_all(result, @earshot, position)
+
   var found: List<Chorus> = [Chorus {}]
   for dog, listeners in @earshot {
+    invariant found.size > 0 and found[0] == Chorus {}
+    invariant every barkers: Pack {
+      if is_allowed(position, barkers) {
+        found.has(without_idlers(@earshot, position.warned, barkers, dog))
+      }
+    }
+
+    prove every barkers: Pack {
+      @has_no_idler(without_idlers(@earshot, position.warned, barkers, dog + 1))
+    } by {
+      no_idler_is_left(@earshot, position.warned, barkers, dog + 1)
+    }
+
     if (position.warned & position.can_bark & only(dog)) == 0 { continue }
     larger = found.map(chorus => chorus.joined_by(dog, listeners & ~position.warned))
     found.append(larger.filter(chorus => @has_no_idler(chorus)))
+  }
+
+  prove every barkers: Pack {
+    if is_allowed(position, barkers) and gain_of(@earshot, position.warned, barkers) != 0 {
+      found[1..].has(without_idlers(@earshot, position.warned, barkers, @earshot.size))
+    }
+  } by {
+    idlers_are_not_missed(@earshot, position.warned, barkers, @earshot.size)
   }
 
   found[1..].sorted_by(chorus => -chorus.gain())

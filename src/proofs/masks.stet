@@ -146,3 +146,127 @@ proof fn flooding_does_as_well(
     }
   }
 }
+
+// Those whom these barkers would warn.
+spec fn gain_of(earshot: [Pack], warned: Pack, barkers: Pack) -> Pack {
+  reached_by(earshot, barkers, earshot.size) & ~jammed_by(earshot, barkers, earshot.size) & ~warned
+}
+
+// The chorus that's left of the barkers among the first n dogs, once those who warn nobody drop
+// out.
+spec fn without_idlers(earshot: [Pack], warned: Pack, barkers: Pack, n: Int) -> Chorus {
+  if n <= 0 { return Chorus {} }
+  chorus = without_idlers(earshot, warned, barkers, n - 1)
+  listeners = audience(earshot, barkers, n - 1)
+  if (listeners & gain_of(earshot, warned, barkers)) == 0 { return chorus }
+  chorus.joined_by(n - 1, listeners & ~warned)
+}
+
+proof fn more_barkers_jam_more(earshot: [Pack], barkers: Pack, fewer: Int, n: Int) {
+  require 0 <= fewer <= n
+  decreases n
+  claim is_within(jammed_by(earshot, barkers, fewer), jammed_by(earshot, barkers, n))
+
+  if fewer < n { more_barkers_jam_more(earshot, barkers, fewer, n - 1) }
+}
+
+// The chorus reaches and confuses no more dogs than the barkers did, and warns all that they warn.
+spec fn does_as_well(
+  chorus: Chorus,
+  reached: Pack,
+  jammed: Pack,
+  warned: Pack,
+  gain: Pack,
+) -> Bool {
+  is_within(chorus.heard_once, reached & ~warned)
+    and is_within(chorus.heard_more, jammed & ~warned)
+    and is_within(reached & gain, chorus.heard_once)
+}
+
+proof fn one_more_barker(
+  chorus: Chorus,
+  reached: Pack,
+  jammed: Pack,
+  warned: Pack,
+  gain: Pack,
+  dog: DogId,
+  listeners: Pack,
+) {
+  require does_as_well(chorus, reached, jammed, warned, gain)
+  require (gain & (warned | jammed | (reached & listeners))) == 0
+  claim does_as_well(
+    if (listeners & gain) == 0 { chorus } else { chorus.joined_by(dog, listeners & ~warned) },
+    reached | listeners,
+    jammed | (reached & listeners),
+    warned,
+    gain,
+  ) by bits
+}
+
+proof fn idlers_are_not_missed(earshot: [Pack], warned: Pack, barkers: Pack, n: Int) {
+  require 0 <= n <= earshot.size <= max_dogs
+  decreases n
+  claim does_as_well(
+    without_idlers(earshot, warned, barkers, n),
+    reached_by(earshot, barkers, n),
+    jammed_by(earshot, barkers, n),
+    warned,
+    gain_of(earshot, warned, barkers),
+  )
+
+  if n > 0 {
+    idlers_are_not_missed(earshot, warned, barkers, n - 1)
+    more_barkers_jam_more(earshot, barkers, n, earshot.size)
+    one_more_barker(
+      without_idlers(earshot, warned, barkers, n - 1),
+      reached_by(earshot, barkers, n - 1),
+      jammed_by(earshot, barkers, n - 1),
+      warned,
+      gain_of(earshot, warned, barkers),
+      DogId(n - 1),
+      audience(earshot, barkers, n - 1),
+    )
+  }
+}
+
+proof fn each_barker_reaches(earshot: [Pack], barkers: Pack, n: Int, dog: Int) {
+  require 0 <= dog < n
+  decreases n
+  claim is_within(audience(earshot, barkers, dog), reached_by(earshot, barkers, n))
+
+  if dog < n - 1 { each_barker_reaches(earshot, barkers, n - 1, dog) }
+}
+
+proof fn who_is_left(earshot: [Pack], warned: Pack, barkers: Pack, n: Int, dog: Int) {
+  require 0 <= n <= earshot.size <= max_dogs
+  require has(without_idlers(earshot, warned, barkers, n).barkers, dog)
+  decreases n
+  claim dog < n and (audience(earshot, barkers, dog) & gain_of(earshot, warned, barkers)) != 0
+
+  if n > 0 and has(without_idlers(earshot, warned, barkers, n - 1).barkers, dog) {
+    who_is_left(earshot, warned, barkers, n - 1, dog)
+  }
+}
+
+// Dropping the idlers makes no new ones, even in a chorus that's half built.
+proof fn no_idler_is_left(earshot: [Pack], warned: Pack, barkers: Pack, n: Int) {
+  require 0 <= n <= earshot.size <= max_dogs
+
+  spec chorus = without_idlers(earshot, warned, barkers, n)
+  claim every dog in 0..earshot.size {
+    if has(chorus.barkers, dog) { (earshot[dog] & chorus.heard_once) != 0 }
+  } by {
+    idlers_are_not_missed(earshot, warned, barkers, n)
+    who_is_left(earshot, warned, barkers, n, dog)
+    each_barker_reaches(earshot, barkers, n, dog)
+  }
+}
+
+// Every beat that warns someone is in the list, without its idlers.
+spec fn stands_for_all(choruses: [Chorus], earshot: [Pack], position: Position) -> Bool {
+  every barkers: Pack {
+    if is_allowed(position, barkers) and gain_of(earshot, position.warned, barkers) != 0 {
+      choruses.has(without_idlers(earshot, position.warned, barkers, earshot.size))
+    }
+  }
+}
