@@ -39,6 +39,9 @@ data Position { warned: Pack, can_bark: Pack, can_bark_twice: Pack }
 data Chorus { barkers: Pack = 0, heard_once: Pack = 0, heard_more: Pack = 0 }
 
 fn Chorus.joined_by(self, dog: Int, listeners: Pack) -> Chorus {
+  require 0 <= dog < max_dogs
+  claim never panics
+
   heard_more = @heard_more | (@heard_once & listeners)
   heard_once = (@heard_once | listeners) & ~heard_more
   Chorus { barkers: @barkers | only(dog), heard_once, heard_more }
@@ -62,6 +65,9 @@ type Search {
 }
   claim @earshot.size <= max_dogs
   claim every listeners in @earshot { is_within(listeners, @everyone) }
+  claim if @habit is none {
+    every dead_end in @dead_ends { not is_winnable(@earshot, @everyone, dead_end.0, dead_end.1) }
+  }
 
 fn Search.new(town: Town, habit: Habit?) -> Search {
   Search {
@@ -166,6 +172,8 @@ fn Search.full_chorus(self, position: Position) -> Chorus {
 }
 
 fn Search.choices(self, position: Position) -> List<Chorus> {
+  claim if @habit is none { stands_for_all(result, @earshot, position) }
+
   choruses = @choruses(position)
   match @habit {
     none | some(:one_bark_each) => choruses  // That habit limits the breath, and not the beats.
@@ -177,13 +185,31 @@ fn Search.choices(self, position: Position) -> List<Chorus> {
 
 // Returns the barkers for each beat of a win, or none if there's no win in that many beats.
 fn Search.win(edit self, position: Position, beats_left: Int) -> List<Pack>? {
+  claim @earshot == old @earshot and @everyone == old @everyone and @habit == old @habit
+  claim if result is some(schedule) { schedule.size <= max(beats_left, 0) }
+  claim if result is none and @habit is none {
+    not is_winnable(@earshot, @everyone, position, beats_left)
+  }
+
   if position.warned == @everyone { return List<Pack>() }
   if not @is_in_reach(position, beats_left) or @dead_ends.has((position, beats_left)) {
     return none
   }
 
-  for chorus in @choices(position) {
+  choices = @choices(position)
+  for at, chorus in choices {
+    invariant @earshot == old @earshot and @everyone == old @everyone and @habit == old @habit
+    invariant if @habit is none {
+      every tried in choices[..at] {
+        not is_winnable(@earshot, @everyone, position.after(tried), beats_left - 1)
+      }
+    }
+
     if @win(position.after(chorus), beats_left - 1) is some(rest) { return [chorus.barkers] + rest }
+  }
+
+  proof if @habit is none and is_winnable(@earshot, @everyone, position, beats_left) {
+    some_chorus_wins(@earshot, @everyone, position, beats_left, choices)
   }
 
   @dead_ends.add((position, beats_left))

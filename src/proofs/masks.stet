@@ -155,7 +155,7 @@ spec fn gain_of(earshot: [Pack], warned: Pack, barkers: Pack) -> Pack {
 // The chorus that's left of the barkers among the first n dogs, once those who warn nobody drop
 // out.
 spec fn without_idlers(earshot: [Pack], warned: Pack, barkers: Pack, n: Int) -> Chorus {
-  if n <= 0 { return Chorus {} }
+  if n <= 0 or n > max_dogs { return Chorus {} }
   chorus = without_idlers(earshot, warned, barkers, n - 1)
   listeners = audience(earshot, barkers, n - 1)
   if (listeners & gain_of(earshot, warned, barkers)) == 0 { return chorus }
@@ -268,5 +268,115 @@ spec fn stands_for_all(choruses: [Chorus], earshot: [Pack], position: Position) 
     if is_allowed(position, barkers) and gain_of(earshot, position.warned, barkers) != 0 {
       choruses.has(without_idlers(earshot, position.warned, barkers, earshot.size))
     }
+  }
+}
+
+// A beat that warns nobody only spends breath and time, so a win needn't begin with one.
+proof fn some_useful_beat_wins(
+  earshot: [Pack],
+  everyone: Pack,
+  position: Position,
+  beats_left: Int,
+) {
+  require can_win(earshot, everyone, position, beats_left)
+  require not is_within(everyone, position.warned)
+  decreases beats_left
+
+  spec goal = any barkers: Pack {
+    is_allowed(position, barkers)
+      and gain_of(earshot, position.warned, barkers) != 0
+      and can_win(earshot, everyone, after_beat(earshot, position, barkers), beats_left - 1)
+  }
+
+  claim goal
+
+  prove every idle: Pack {
+    if gain_of(earshot, position.warned, idle) == 0
+        and can_win(earshot, everyone, after_beat(earshot, position, idle), beats_left - 1) {
+      goal
+    }
+  } by {
+    more_never_hurts(
+      earshot,
+      everyone,
+      after_beat(earshot, position, idle),
+      beats_left - 1,
+      position,
+      beats_left - 1,
+    )
+    some_useful_beat_wins(earshot, everyone, position, beats_left - 1)
+    prove every barkers: Pack {
+      if can_win(earshot, everyone, after_beat(earshot, position, barkers), beats_left - 2) {
+        can_win(earshot, everyone, after_beat(earshot, position, barkers), beats_left - 1)
+      }
+    } by {
+      next = after_beat(earshot, position, barkers)
+      more_never_hurts(earshot, everyone, next, beats_left - 2, next, beats_left - 1)
+    }
+  }
+}
+
+proof fn only_barkers_are_left(earshot: [Pack], warned: Pack, barkers: Pack, n: Int) {
+  require 0 <= n <= earshot.size <= max_dogs
+  decreases n
+  claim is_within(without_idlers(earshot, warned, barkers, n).barkers, barkers)
+
+  if n > 0 { only_barkers_are_left(earshot, warned, barkers, n - 1) }
+}
+
+proof fn a_lean_beat_is_no_worse(
+  earshot: [Pack],
+  everyone: Pack,
+  position: Position,
+  barkers: Pack,
+) {
+  require earshot.size <= max_dogs, every listeners in earshot { is_within(listeners, everyone) }
+  require is_within(position.warned, everyone)
+
+  spec next = position.after(without_idlers(earshot, position.warned, barkers, earshot.size))
+  claim is_no_worse(next, after_beat(earshot, position, barkers))
+  claim is_within(next.warned, everyone)
+
+  idlers_are_not_missed(earshot, position.warned, barkers, earshot.size)
+  only_barkers_are_left(earshot, position.warned, barkers, earshot.size)
+  only_barkers_reach(earshot, barkers, earshot.size, everyone)
+}
+
+proof fn some_chorus_wins(
+  earshot: [Pack],
+  everyone: Pack,
+  position: Position,
+  beats_left: Int,
+  choruses: [Chorus],
+) {
+  require earshot.size <= max_dogs, every listeners in earshot { is_within(listeners, everyone) }
+  require is_winnable(earshot, everyone, position, beats_left), position.warned != everyone
+  require stands_for_all(choruses, earshot, position)
+
+  spec goal = any chorus in choruses {
+    is_winnable(earshot, everyone, position.after(chorus), beats_left - 1)
+  }
+
+  claim goal
+
+  some_useful_beat_wins(earshot, everyone, position, beats_left)
+  prove every barkers: Pack {
+    if is_allowed(position, barkers)
+        and gain_of(earshot, position.warned, barkers) != 0
+        and can_win(earshot, everyone, after_beat(earshot, position, barkers), beats_left - 1) {
+      goal
+    }
+  } by {
+    chorus = without_idlers(earshot, position.warned, barkers, earshot.size)
+    a_lean_beat_is_no_worse(earshot, everyone, position, barkers)
+    more_never_hurts(
+      earshot,
+      everyone,
+      after_beat(earshot, position, barkers),
+      beats_left - 1,
+      position.after(chorus),
+      beats_left - 1,
+    )
+    prove choruses.has(chorus)
   }
 }
