@@ -29,6 +29,19 @@ pub spec fn has_been_told(town: Town, beats: [Beat], dog: DogId) -> Bool {
   dog == town.lookout or any beat in beats { beat.count(barker => town.hears(dog, barker)) == 1 }
 }
 
+pub spec fn is_safe(alarm: Alarm) -> Bool {
+  every dog in 0..alarm.town.dogs.size { has_been_told(alarm.town, alarm.beats, dog) }
+}
+
+// The game begins with these beats in this town, and warns everyone. Every Alarm keeps the rules,
+// so `every game: Alarm` covers all that a player could do.
+pub spec fn is_win_from(game: Alarm, town: Town, beats: [Beat]) -> Bool {
+  game.town == town
+    and beats.size <= game.beats.size
+    and identical(game.beats[..beats.size], beats)
+    and is_safe(game)
+}
+
 pub fn hearing(town: Town, beat: Beat, listener: DogId) -> Hearing {
   match beat.count(barker => town.hears(listener, barker)) {
     0 => :silence

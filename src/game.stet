@@ -1,5 +1,5 @@
 // One attempt at a puzzle: the player's beats, against the hawk's deadline.
-import ./alarm { Alarm, Beat, has_been_told }
+import ./alarm { Alarm, Beat, is_safe }
 import ./puzzle { Puzzle }
 import ./solver { finish }
 
@@ -11,10 +11,6 @@ pub type Game { pub readonly puzzle: Puzzle, pub readonly alarm: Alarm }
   // The player is in the town that the solution saves, and gets no beat after the hawk lands.
   claim @alarm.town == @puzzle.solution.town
   claim @alarm.beats.size <= @puzzle.solution.beats.size
-
-spec fn is_safe(alarm: Alarm) -> Bool {
-  every dog in 0..alarm.town.dogs.size { has_been_told(alarm.town, alarm.beats, dog) }
-}
 
 pub fn Game.new(puzzle: Puzzle) -> Game {
   claim identical(result.puzzle, puzzle) and result.alarm.beats.is_empty()

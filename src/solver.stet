@@ -1,8 +1,8 @@
 // Finds the quickest way to warn a town. The search works on bit masks for speed, and whatever it
 // finds is then played on a real Alarm, so a slip here can't produce a schedule that breaks a rule.
-part proofs/masks
+part proofs/masks, proofs/games
 
-import ./alarm { Alarm, has_been_told }
+import ./alarm { Alarm, Beat, has_been_told, is_safe, is_win_from }
 import ./town { DogId, Town, max_dogs }
 
 // A way to play without thinking much. A town makes a good puzzle if these don't save it.
@@ -70,6 +70,8 @@ type Search {
   }
 
 fn Search.new(town: Town, habit: Habit?) -> Search {
+  claim describes(result.earshot, result.everyone, town) and result.habit == habit
+
   Search {
     earshot: town.everyone().map(barker => pack_where(town, dog => town.hears(dog, barker))),
     everyone: pack_where(town, _ => true),
@@ -217,6 +219,8 @@ fn Search.win(edit self, position: Position, beats_left: Int) -> List<Pack>? {
 }
 
 fn position_of(alarm: Alarm) -> Position {
+  claim is_position_of(result, alarm)
+
   Position {
     warned: pack_where(alarm.town, dog => alarm.is_warned(dog)),
     can_bark: pack_where(alarm.town, dog => alarm.breath_left(dog) >= 1),
@@ -231,9 +235,28 @@ pub fn can_win_by_habit(town: Town, habit: Habit, beat_count: Size) -> Bool {
 }
 
 fn shortest_win(alarm: Alarm, beats_left: Int) -> List<Pack>? {
+  claim every game: Alarm {
+    if is_win_from(game, alarm.town, alarm.beats)
+        and game.beats.size - alarm.beats.size <= beats_left {
+      result is some(schedule) and schedule.size <= game.beats.size - alarm.beats.size
+    }
+  }
+
   var search = Search.new(alarm.town, none)
   position = position_of(alarm)
+  spec (earshot, everyone) = (search.earshot, search.everyone)
+  prove every game: Alarm {
+    if is_win_from(game, alarm.town, alarm.beats) {
+      is_winnable(earshot, everyone, position, game.beats.size - alarm.beats.size)
+    }
+  } by {
+    every_win_is_on_masks(earshot, everyone, position, alarm, game)
+  }
+
   for beat_count in 0..=beats_left {
+    invariant search.earshot == earshot and search.everyone == everyone and search.habit is none
+    invariant every fewer in 0..beat_count { not is_winnable(earshot, everyone, position, fewer) }
+
     if search.win(position, beat_count) is some(schedule) { return schedule }
   }
 
@@ -250,9 +273,18 @@ pub fn finish(start: Alarm, last_beat: Size) -> Alarm? {
       and every dog in 0..done.town.dogs.size { has_been_told(done.town, done.beats, dog) }
   }
 
+  // No win is missed, and none is quicker.
+  claim every game: Alarm {
+    if is_win_from(game, start.town, start.beats) and game.beats.size <= last_beat {
+      result is some(done) and done.beats.size <= game.beats.size
+    }
+  }
+
   schedule = try shortest_win(start, last_beat - start.beats.size)
   var alarm = start
-  for barkers in schedule {
+  for at, barkers in schedule {
+    invariant alarm.beats.size == start.beats.size + at
+
     beat = Set.of(start.town.everyone().filter(dog => (barkers & only(dog)) != 0))
     alarm.bark(beat) catch _ { panic("the search chose a dog that can't bark") }
   }
