@@ -1,5 +1,5 @@
 // One attempt at a puzzle: the player's beats, against the hawk's deadline.
-import ./alarm { Alarm, Beat, is_safe }
+import ./alarm { Alarm, Beat, is_safe, is_win_from }
 import ./puzzle { Puzzle }
 import ./solver { finish }
 
@@ -56,6 +56,14 @@ pub fn Game.go_back(edit self, beats_kept: Size) {
   @alarm.go_back(beats_kept)
 }
 
+// Some way of playing on from the first of the player's beats warns everyone before the hawk lands.
+pub spec fn can_be_saved(game: Game, beats_kept: Int) -> Bool {
+  0 <= beats_kept <= game.alarm.beats.size and any win: Alarm {
+    is_win_from(win, game.alarm.town, game.alarm.beats[..beats_kept])
+      and win.beats.size <= game.puzzle.solution.beats.size
+  }
+}
+
 // A way to win that begins with the first `beats_kept` of the player's own beats.
 pub data Plan { beats_kept: Size, win: Alarm }
 
@@ -65,6 +73,8 @@ pub fn Game.plan(self) -> Plan {
   claim result.beats_kept <= result.win.beats.size <= @puzzle.solution.beats.size
   claim result.beats_kept <= @alarm.beats.size
   claim identical(result.win.beats[..result.beats_kept], @alarm.beats[..result.beats_kept])
+  claim can_be_saved(self, result.beats_kept)
+  claim every more in result.beats_kept + 1..@alarm.beats.size + 1 { not can_be_saved(self, more) }
 
   for beats_kept in reverse 1..=@alarm.beats.size {
     if finish(@alarm.after(beats_kept), @puzzle.last_beat()) is some(win) {
@@ -73,4 +83,46 @@ pub fn Game.plan(self) -> Plan {
   }
 
   Plan { beats_kept: 0, win: @puzzle.solution }
+}
+
+// The harm that a hint must never do. A player who plays the plan's next beat has it accepted,
+// hasn't lost, and can still win.
+pub proof fn a_plan_never_leads_to_a_loss(game: Game, next: Game) {
+  spec played = game.alarm.beats.size
+
+  require can_be_saved(game, played), not is_safe(game.alarm)
+
+  claim game.outcome() is :playing
+  claim if game.plan() returns plan {
+    played < plan.win.beats.size
+      and every dog in plan.win.beats[played] { game.alarm.refusal(dog) is none }
+  }
+
+  claim if game.plan() returns plan {
+    if identical(next.puzzle, game.puzzle)
+        and played < plan.win.beats.size
+        and identical(next.alarm.beats, game.alarm.beats + [plan.win.beats[played]]) {
+      can_be_saved(next, played + 1) and next.outcome() is not :too_late
+    }
+  }
+
+  prove every win: Alarm {
+    if is_win_from(win, game.alarm.town, game.alarm.beats) and played < win.beats.size {
+      every dog in win.beats[played] { game.alarm.refusal(dog) is none }
+    }
+  } by {
+    its_next_beat_is_allowed(win, game.alarm)
+  }
+}
+
+proof fn its_next_beat_is_allowed(win: Alarm, start: Alarm) {
+  spec at = start.beats.size
+
+  require is_win_from(win, start.town, start.beats), at < win.beats.size
+
+  claim every dog in win.beats[at] { start.refusal(dog) is none } by {
+    prove win.beats.count(beat => beat.has(dog))
+      == win.beats[..at].count(beat => beat.has(dog)) + win.beats[at..].count(beat => beat.has(dog))
+    prove win.beats[at..].count(beat => beat.has(dog)) >= 1
+  }
 }

@@ -1,7 +1,7 @@
 // The game's words. Nothing here changes a game.
-import ./alarm { Alarm, News, Refusal }
+import ./alarm { Alarm, News, Refusal, is_safe }
 import ./command { Word }
-import ./game { Game }
+import ./game { Game, can_be_saved }
 import ./picture { Look, draw, legend }
 import ./town { DogId, name }
 
@@ -104,6 +104,18 @@ pub fn scene(game: Game, look: Look) -> Text {
 }
 
 pub fn hint(game: Game) -> Text {
+  // It names all the barkers of the plan's next beat, unless no way of playing on could win.
+  spec played = game.alarm.beats.size
+  claim if not is_safe(game.alarm) {
+    if can_be_saved(game, played) {
+      barkers = game.plan().win.news(played).barkers
+      result == "Try having {listed(barkers)} bark."
+    } else {
+      wasted = played - game.plan().beats_kept
+      result == "The town can't be saved from here. Undo {beats(wasted)}, and it can."
+    }
+  }
+
   if game.outcome() is :saved { return prompt(game) }
   plan = game.plan()
   wasted = game.alarm.beats.size - plan.beats_kept

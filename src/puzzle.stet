@@ -1,6 +1,6 @@
 // The levels, and the choice of a town that's worth playing at each.
 import random
-import ./alarm { Alarm, has_been_told }
+import ./alarm { Alarm, has_been_told, is_win_from }
 import ./landscape { Plot, random_town }
 import ./solver { Habit, can_win_by_habit, finish }
 import ./town { Town }
@@ -68,6 +68,10 @@ pub type Puzzle { pub readonly solution: Alarm }
   // Every town can be saved before the hawk lands.
   claim every dog in 0..@solution.town.dogs.size {
     has_been_told(@solution.town, @solution.beats, dog)
+  }
+  // There's no beat to spare.
+  claim every game: Alarm {
+    if is_win_from(game, @solution.town, []) { game.beats.size >= @solution.beats.size }
   }
 
 // Returns none if the town can't be saved in that many beats.
