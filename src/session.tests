@@ -3,7 +3,7 @@ import ./command { parse }
 import ./map_reading { expect_true_map }
 import ./model { Model }
 import ./puzzle { Puzzle }
-import ./samples { triangle }
+import ./samples { sketch, triangle }
 import ./town { DogId, Town }
 
 fn session_after(lines: [Str]) -> Session {
@@ -39,6 +39,16 @@ test "a loss names those who were left out, and allows no more beats" {
   lost = "The hawk lands, and D, E and F never got the warning.\nType undo, restart or hint."
   expect answer_to(["a", "wait", "wait"]).ends_with(lost)
   expect answer_to(["a", "wait", "wait", "b"]) == lost
+}
+
+test "a town that's out of breath with a beat to go says so, and the hint agrees" {
+  fork = Puzzle.of(sketch(["  1", " 1 1", "0 0 0"]), 9) else panic("the fork can be saved")
+  var session = Session { level: 1, town_number: 0, game: Game.new(fork), look: :plain }
+  _ = session.respond(parse("a"))
+  expect session.respond(parse("b c")).ends_with(
+    "1 beat left, 5 of 6 warned\nEvery warned dog is out of breath. Type undo, restart or hint."
+  )
+  expect follow_hints(edit session) == ["undo", "B", "C"]
 }
 
 test "a line that's refused says why, and costs nothing" {

@@ -14,6 +14,12 @@ expect_text 'The hawk lands'
 [ "$(grep -c "Type each barker's letter once" out)" = 2 ]
 expect_text 'Keep an eye on the sky.'
 
+# Input that can't be read, as a folder can't, is reported and exits with 2.
+status=0
+"$PROGRAM" < . > /dev/null 2> out || status=$?
+[ "$status" = 2 ]
+expect_text 'bark: '
+
 # The answer that's printed wins when it's typed back in, for many towns of each level.
 for level in 1 2 3 4 5; do
   for town in $(seq 0 9) 4294967295; do
