@@ -110,19 +110,5 @@ pub proof fn a_plan_never_leads_to_a_loss(game: Game, next: Game) {
     if is_win_from(win, game.alarm.town, game.alarm.beats) and played < win.beats.size {
       every dog in win.beats[played] { game.alarm.refusal(dog) is none }
     }
-  } by {
-    its_next_beat_is_allowed(win, game.alarm)
-  }
-}
-
-proof fn its_next_beat_is_allowed(win: Alarm, start: Alarm) {
-  spec at = start.beats.size
-
-  require is_win_from(win, start.town, start.beats), at < win.beats.size
-
-  claim every dog in win.beats[at] { start.refusal(dog) is none } by {
-    prove win.beats.count(beat => beat.has(dog))
-      == win.beats[..at].count(beat => beat.has(dog)) + win.beats[at..].count(beat => beat.has(dog))
-    prove win.beats[at..].count(beat => beat.has(dog)) >= 1
   }
 }

@@ -1,5 +1,8 @@
 // Finds the quickest way to warn a town. The search works on bit masks for speed, and whatever it
 // finds is then played on a real Alarm, so a slip here can't produce a schedule that breaks a rule.
+//
+// With no habit, it's also proved to miss nothing. proofs/masks shows that its shortcuts lose no
+// win, and proofs/games that every win by the game's own rules is a win on masks.
 part proofs/masks, proofs/games
 
 import ./alarm { Alarm, Beat, has_been_told, is_safe, is_win_from }
@@ -65,6 +68,7 @@ type Search {
 }
   claim @earshot.size <= max_dogs
   claim every listeners in @earshot { is_within(listeners, @everyone) }
+  // A dead end really is one.
   claim if @habit is none {
     every dead_end in @dead_ends { not is_winnable(@earshot, @everyone, dead_end.0, dead_end.1) }
   }
@@ -88,7 +92,8 @@ fn Search.is_in_reach(self, position: Position, beats_left: Int) -> Bool {
   var reached = position.warned
   for beat in 0..beats_left {
     invariant if is_open { is_within(reached, @everyone) }
-    invariant if beat == 0 { reached == position.warned }
+
+    // If the real game can be won, so can one that has been flooded this far.
     invariant if is_open {
       can_win(@earshot, @everyone, Position { ..position, warned: reached }, beats_left - beat)
     }
@@ -200,7 +205,6 @@ fn Search.win(edit self, position: Position, beats_left: Int) -> List<Pack>? {
 
   choices = @choices(position)
   for at, chorus in choices {
-    invariant @earshot == old @earshot and @everyone == old @everyone and @habit == old @habit
     invariant if @habit is none {
       every tried in choices[..at] {
         not is_winnable(@earshot, @everyone, position.after(tried), beats_left - 1)
@@ -254,7 +258,7 @@ fn shortest_win(alarm: Alarm, beats_left: Int) -> List<Pack>? {
   }
 
   for beat_count in 0..=beats_left {
-    invariant search.earshot == earshot and search.everyone == everyone and search.habit is none
+    // Nothing shorter wins, so the first schedule that's found is the quickest.
     invariant every fewer in 0..beat_count { not is_winnable(earshot, everyone, position, fewer) }
 
     if search.win(position, beat_count) is some(schedule) { return schedule }

@@ -66,7 +66,6 @@ proof fn masks_hear_truly(earshot: [Pack], everyone: Pack, town: Town, beat: Bea
   claim has(jammed_by(earshot, pack_of(beat, max_dogs), earshot.size), dog) == (barks_heard >= 2)
 
   masks_count_barks(earshot, everyone, town, beat, dog, earshot.size)
-  prove barks_heard == beat.count(barker => barker < earshot.size and town.hears(dog, barker))
 }
 
 // The position has this dog's warning, and all the breath that it uses from beat `at` of the game.
@@ -121,13 +120,7 @@ proof fn follows_to_a_win(
   decreases game.beats.size - at
   claim can_win(earshot, everyone, position, game.beats.size - at)
 
-  if at == game.beats.size {
-    prove every dog in 0..game.town.dogs.size { has(position.warned, dog) } by {
-      prove keeps_up(position, game, at, DogId(dog))
-    }
-
-    within_by_dogs(everyone, position.warned)
-  } else {
+  if at < game.beats.size {
     barkers = pack_of(game.beats[at], max_dogs)
     next = after_beat(earshot, position, barkers)
     prove every dog: DogId {
@@ -179,6 +172,5 @@ proof fn every_win_is_on_masks(
         + game.beats[at..].count(beat => beat.has(dog))
   }
 
-  within_by_dogs(position.warned, everyone)
   follows_to_a_win(earshot, everyone, position, game, at)
 }

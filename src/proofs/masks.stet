@@ -74,9 +74,7 @@ proof fn more_never_hurts(
   decreases beats_left
   claim can_win(earshot, everyone, better, more_beats)
 
-  if is_within(everyone, worse.warned) {
-    prove is_within(everyone, better.warned)
-  } else {
+  if not is_within(everyone, worse.warned) {
     prove every barkers: Pack {
       if is_allowed(worse, barkers)
           and can_win(earshot, everyone, after_beat(earshot, worse, barkers), beats_left - 1) {
@@ -121,19 +119,13 @@ proof fn flooding_does_as_well(
   claim can_win(earshot, everyone, Position { ..position, warned: reached }, beats_left - 1)
 
   flooded = Position { ..position, warned: reached }
-  if is_within(everyone, position.warned) {
-    prove is_within(everyone, reached)
-  } else {
+  if not is_within(everyone, position.warned) {
     prove every barkers: Pack {
       if is_allowed(position, barkers)
           and can_win(earshot, everyone, after_beat(earshot, position, barkers), beats_left - 1) {
         can_win(earshot, everyone, flooded, beats_left - 1)
       }
     } by {
-      prove every dog in 0..earshot.size {
-        if has(barkers, dog) { has(position.warned & position.can_bark, dog) }
-      }
-
       only_barkers_reach(earshot, barkers, earshot.size, reached)
       more_never_hurts(
         earshot,
@@ -377,6 +369,5 @@ proof fn some_chorus_wins(
       position.after(chorus),
       beats_left - 1,
     )
-    prove choruses.has(chorus)
   }
 }
