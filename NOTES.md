@@ -17,12 +17,17 @@ SPEC.md is a brief, so these were decided here. The owner may want them otherwis
 5. I win if everyone is warned when the hawk lands, and I get no beat after that.
 6. The map tells the truth about who hears whom, who is warned and where calls collided.
 7. A hint never leads me to a loss, and a move that's refused costs me nothing.
+8. If I'm told that the town can't be saved from here, it can't.
+9. `undo` and `restart` leave the game exactly as it was before the beats that they take back.
+10. What a level's advice says is true of every town at that level.
+11. A level and a town number give the same town, in this version and in later ones.
 
 ## Other rules that a player would notice
 - A dog with no breath can't bark, and still has to be warned.
 - The map marks the latest beat's collisions, and those barks that reached a dog who needed one.
 - A command's word wins over dogs that spell it: `map` shows the map, and `m a p` makes three bark.
   `?` means `help`, and `exit` means `quit`.
+- In any other line, each letter is a dog, so `b and c` names A, N and D too.
 - A line that names a dog twice is refused. A blank line repeats the question, and spends no beat.
 - `undo` and `restart` work after the game is won or lost, and `next` works without a win.
 - `new` goes to the next town number. `next` keeps the number, but at level 5 it acts as `new`.

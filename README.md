@@ -34,24 +34,43 @@ on the spot, which at level 5 can take a few seconds. On a terminal the map is i
 NO_COLOR is set.
 
 ## How sure is it?
-**Proved,** for any town, given who hears whom:
+**Proved,** for any town and any way of playing:
+- A dog hears exactly those on the six mounds around it that no ridge parts from it. Hearing goes
+  both ways.
 - A dog is warned if it's the lookout or if exactly one bark reached it on some beat, and otherwise
   it isn't.
 - No dog barks before it's warned, or more often than its breath allows. Until the game is over, a
   beat that keeps those rules is accepted, and one that doesn't changes nothing.
 - The collisions found for a beat are at exactly the unwarned dogs that heard two barks or more.
 - The game counts as won exactly when everyone is warned. Otherwise the hawk lands after as many
-  beats as the town's solution has, and no beat can follow.
-- Hearing goes both ways.
+  beats as the town's solution has, and no beat can follow. No schedule saves the town sooner.
+- `undo` takes back just the last beat, and `restart` all of them, in the same town. `new` and
+  `next` start afresh with the next number or level. Asking for a hint, the answer, the map or help
+  leaves the game as it was.
+- If the game isn't won yet but still can be, a hint suggests a beat that will be accepted, and
+  after which it still can be. If no way of playing on would win, the hint says so, and gives the
+  fewest beats to undo.
+
+The proofs begin once a typed line has been read as a command, and stop before the dogs are written
+out or drawn. They're about calls that return, so they don't rule out a crash or an endless wait.
 
 **Checked on every call:** the search's schedule is played by those rules, and has to warn everyone
-in time. It's proved that each puzzle, and the plan behind each hint, holds a schedule that does.
+in time, or the program stops. It's proved that each puzzle, and the plan behind each hint, holds a
+schedule that does.
 
-**Only tested:** who hears whom; that the search finds the shortest schedule and never misses one
-(against trying everything, in small towns); that a town is found for each level and needs the trick
-that it says; reading commands; and the map, the hints' wording and all other text.
+**Only tested:**
+- That a town is found for each level, and that the level's advice is true of it. A separate, plain
+  search confirms the advice in six towns a level.
+- That a number always gives the same town. Six towns a level are pinned, and so is the example
+  above.
+- The map and the lines under it, which are read back and compared with a model of the rules.
+- How a hint or the answer names its dogs. The tests type them back in, and have to win.
+- Reading commands and options, color, exit codes and all other text.
 
 ## The code
 In src/, `town` has the land, `alarm` the rules and `game` the deadline. `solver` searches,
 `landscape` and `puzzle` make towns, and `command`, `session`, `picture` and `narration` talk to the
 player. Only `main` reads or prints.
+
+src/proofs/ shows that the search misses nothing. The tests' own model of the rules is in
+src/model.tests, and has to stay apart from the code that it checks.
