@@ -233,6 +233,15 @@ test "the hints also rescue a player who has barked at random" {
   expect went_back > 0 and went_on > 0
 }
 
+test "a hint's list can be typed as it's printed, even while A, N and D are ready" {
+  var session = Session.new(3, 75)
+  for line in ["c", "d f", "b j"] { _ = session.respond(parse(line)) }
+  expect session.respond(parse("")).ends_with("Ready: A D E F G H I K N O")
+  expect session.respond(parse("hint")) == "Try having H, I and O bark."
+  expect session.respond(parse("H, I and O")).contains("Beat 4: H, I and O bark,")
+  expect not follow_hints(edit session).has("undo")
+}
+
 test "the answer is given from the start, and leaves the game alone" {
   expect answer_to(["wait", "answer"]) == """
     One way to save the town, from the start:
