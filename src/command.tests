@@ -1,4 +1,6 @@
+import ./narration { listed }
 import ./samples { beat }
+import ./town { name }
 
 expect parse(each("ac", "A C", " c,a ", "a,\tC")) == :bark(beat("AC"))
 expect parse(each("map", " MAP ")) == :word(:map)
@@ -7,3 +9,22 @@ expect parse("b and c") == :bark(beat("ABCDN"))
 expect parse("?") == :word(:help) and parse("exit") == :word(:quit)
 expect parse(each("", "  ", ",")) == :blank
 expect parse(each("aa", "a A", "a1", "é", "a-c")) == :unknown
+
+test "any dogs can be typed as the game lists them, or with spaces between" (dogs: Set<DogId>) {
+  if dogs.is_empty() { return }
+  expect parse(listed(dogs.keys())) == :bark(dogs)
+  expect parse(dogs.map(dog => "{name(dog)}").join(each(" ", ",", ", ", " and "))) == :bark(dogs)
+}
+
+// The harm: a word that I typed beside some names is taken for more dogs, and they bark too.
+test "among several words, a dog only barks if its letter stands alone" (
+  named: Set<DogId>,
+  spelling: List<DogId>,
+  is_first: Bool,
+) {
+  if named.is_empty() or spelling.size < 2 { return }
+  names = named.map(dog => "{name(dog)}").join(" ")
+  word = spelling.map(dog => "{name(dog)}").join("")
+  command = parse(if is_first { "{word} {names}" } else { "{names} {word}" })
+  expect command == if word == "AND" { :bark(named) } else { :unknown }
+}

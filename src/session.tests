@@ -188,10 +188,7 @@ fn follow_hints(edit session: Session) -> List<Text> {
     if session.game.outcome() is :saved { break }
     advice = session.respond(parse("hint"))
     lines: List<Text> = match advice.words().list() {
-      ["Try", "having", ..] => {
-        names = advice.trim_prefix("Try having ").trim_suffix(" bark.")
-        [names.replace(",", "").replace(" and ", " ")]
-      }
+      ["Try", "having", ..] => [advice.trim_prefix("Try having ").trim_suffix(" bark.")]
       ["The", "town", "can't", "be", "saved", "from", "here.", "Undo", count, ..] => {
         expect typed.is_empty()  // Only the player's own beats may need taking back.
         List.filled(count.to_int() else panic("a count is a number"), "undo")

@@ -24,7 +24,7 @@ expect_text 'bark: '
 for level in 1 2 3 4 5; do
   for town in $(seq 0 9) 4294967295; do
     echo answer | "$PROGRAM" --level $level --town "$town" > answer
-    sed -n 's/^Beat [0-9]*: \(.*\) barks*, .*/\1/p' answer | sed 's/ and / /' > moves
+    sed -n 's/^Beat [0-9]*: \(.*\) barks*, .*/\1/p' answer > moves
     "$PROGRAM" --level $level --town "$town" < moves > out
     expect_text '0 beats left'
     expect_text 'Everyone is safe!'
