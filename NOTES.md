@@ -27,7 +27,10 @@ SPEC.md is a brief, so these were decided here. The owner may want them otherwis
 - The map marks the latest beat's collisions, and those barks that reached a dog who needed one.
 - A command's word wins over dogs that spell it: `map` shows the map, and `m a p` makes three bark.
   `?` means `help`, and `exit` means `quit`.
-- In any other line, each letter is a dog, so `b and c` names A, N and D too.
+- Any other word that's alone on a line is dogs run together, as `bd` is. So a misspelled command
+  plays a beat if all of its letters are ready.
+- In a line of several words, each is one dog's letter or `and`, so `B, C and H` can be typed as a
+  hint prints it. Any other word gets the line refused, as in `d bark` or `bc h`.
 - A line that names a dog twice is refused. A blank line repeats the question, and spends no beat.
 - `undo` and `restart` work after the game is won or lost, and `next` works without a win.
 - `new` goes to the next town number. `next` keeps the number, but at level 5 it acts as `new`.

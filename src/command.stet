@@ -19,20 +19,30 @@ pub type Command = bark(Beat) | word(Word) | blank | unknown
 
 const separators = ascii_set(" \t,")
 
-// A command's word wins over dogs that spell it. Those can still be typed with spaces, as "m a p".
-pub fn parse(line: Str) -> Command {
-  text = line.trim().lower_ascii()
-  if Word.from_name(text) is some(word) { return :word(word) }
-  if text == "?" { return :word(:help) }
-  if text == "exit" { return :word(:quit) }
-
+// Reads dogs' names, each of which is one letter.
+fn barkers(letters: Str) -> Command {
   var beat = Set<DogId>()
-  for letter in text.bytes {
-    if separators.has(letter) { continue }
+  for letter in letters.bytes {
     dog = dog_named(letter) else return :unknown
     if beat.has(dog) { return :unknown }
     beat.add(dog)
   }
 
   if beat.is_empty() { :blank } else { :bark(beat) }
+}
+
+// A word on its own is a command, or else dogs run together, as in "bd". Several words are a list
+// of dogs, as in "b d" or "B, C and H", so "m a p" makes three bark and "d bark" makes none.
+pub fn parse(line: Str) -> Command {
+  text = line.trim().lower_ascii()
+  words = text.split_in(separators).filter(word => not word.is_empty())
+  if words is [lone_word] {
+    if Word.from_name(lone_word) is some(word) { return :word(word) }
+    if lone_word == "?" { return :word(:help) }
+    if lone_word == "exit" { return :word(:quit) }
+    return barkers(lone_word)
+  }
+
+  names = words.filter(word => word != "and")
+  if names.all(name => name.size == 1) { barkers(names.join("")) } else { :unknown }
 }

@@ -3,9 +3,11 @@ import ./samples { beat }
 import ./town { name }
 
 expect parse(each("ac", "A C", " c,a ", "a,\tC")) == :bark(beat("AC"))
-expect parse(each("map", " MAP ")) == :word(:map)
+expect parse(each("map", " MAP ", "map,")) == :word(:map)
 expect parse("m a p") == :bark(beat("AMP"))
-expect parse("b and c") == :bark(beat("ABCDN"))
+expect parse(each("b and c", "B, AND C")) == :bark(beat("BC"))
+expect parse(each("and", "a n d", "a, d and n")) == :bark(beat("ADN"))
+expect parse(each("d bark", "undo b", "go back", "bc h", "b and b")) == :unknown
 expect parse("?") == :word(:help) and parse("exit") == :word(:quit)
 expect parse(each("", "  ", ",")) == :blank
 expect parse(each("aa", "a A", "a1", "é", "a-c")) == :unknown
