@@ -249,6 +249,16 @@ test "the answer is given from the start, and leaves the game alone" {
   expect answer_to(["a", "answer", "hint", "map"]) == answer_to(["a"])
 }
 
+test "a town that's saved by each dog barking as soon as it's warned doesn't say otherwise" {
+  var session = Session.new(1, 14)
+  opening = session.opening()
+  expect opening.ends_with("Ready: H")
+  expect session.respond(parse("h")).contains("warning E, G and I.")
+  expect session.respond(parse("e g i")).contains("warning B, C and D.")  // D has no breath.
+  expect session.respond(parse("b c")).contains("Everyone is safe!")
+  expect not opening.contains("as soon as it can, the hawk wins")
+}
+
 test "new keeps the level, and next goes up until the last one" {
   expect answer_to(["a", "new"]) == Session.new(1, 1).opening()
   expect answer_to(["a", "next"]) == Session.new(2, 0).opening()
