@@ -1,7 +1,7 @@
 import crc
 import ./model { Model }
 import ./samples { sketch, triangle }
-import ./town { Spot }
+import ./town { DogId, Spot }
 
 expect lessons.size == last_level
 expect Puzzle.of(triangle(), 9)?.last_beat() == 3
@@ -45,6 +45,25 @@ test "by the model, each level's advice is true, and the hawk leaves no beat to 
   for habit in habits_ruled_out(lesson(Level(level)).advice) + [:all_at_once] {
     expect start.fewest_beats(puzzle.last_beat(), habit) is none
   }
+}
+
+// Who barks next, for a player who takes level 1's advice at its word and does just that. This uses
+// no Habit, so that the sentence is checked and not the search's idea of it.
+fn heedless_barkers(advice: Str, town: Town, now: Model) -> List<DogId> {
+  ready = now.dogs().filter(dog => now.is_warned[dog] and now.breath[dog] > 0)
+  match advice {
+    "If every dog barks as soon as it can, the hawk wins." =>
+      ready.filter(dog => now.breath[dog] == town.dogs[dog].breath)
+    else => panic("this advice is new, so say here what a player would do")
+  }
+}
+
+test "a player who does just what level 1 warns against loses, in any town" (number: u32) {
+  puzzle = generate(1, number)
+  town = puzzle.solution.town
+  var now = Model.new(town)
+  for _ in 0..puzzle.last_beat() { now.bark(heedless_barkers(lesson(1).advice, town, now)) }
+  expect now.is_warned.has(false)
 }
 
 test "a town's number brings back the same town" {
