@@ -21,7 +21,7 @@ pub data Lesson {
 const lessons: List<Lesson> = [
   Lesson {
     title: "Take Turns",
-    advice: "If every dog barks as soon as it can, the hawk wins.",
+    advice: "If every dog barks on every beat that it can, the hawk wins.",
     plot: Plot { columns: 4, rows: 3, dog_count: 9, ridge_count: 1 },
     fewest_beats: 3,
     most_beats: 3,

@@ -1,7 +1,7 @@
 import crc
 import ./model { Model }
 import ./samples { sketch, triangle }
-import ./town { DogId, Spot }
+import ./town { Spot }
 
 expect lessons.size == last_level
 expect Puzzle.of(triangle(), 9)?.last_beat() == 3
@@ -25,7 +25,7 @@ test "each level's towns take the beats that it says, and no habit that it defea
 // What the advice tells the player won't work. This is written out here, apart from `lessons`.
 fn habits_ruled_out(advice: Str) -> List<Habit> {
   match advice {
-    "If every dog barks as soon as it can, the hawk wins." => [:all_at_once]
+    "If every dog barks on every beat that it can, the hawk wins." => [:all_at_once]
     "Some dog will have to bark twice." => [:one_bark_each]
     "Warning as many dogs as you can on each beat won't be enough." => [:greedy]
     "There's no time to be polite. Some calls will have to collide." => [:no_collisions]
@@ -47,22 +47,15 @@ test "by the model, each level's advice is true, and the hawk leaves no beat to 
   }
 }
 
-// Who barks next, for a player who takes level 1's advice at its word and does just that. This uses
-// no Habit, so that the sentence is checked and not the search's idea of it.
-fn heedless_barkers(advice: Str, town: Town, now: Model) -> List<DogId> {
-  ready = now.dogs().filter(dog => now.is_warned[dog] and now.breath[dog] > 0)
-  match advice {
-    "If every dog barks as soon as it can, the hawk wins." =>
-      ready.filter(dog => now.breath[dog] == town.dogs[dog].breath)
-    else => panic("this advice is new, so say here what a player would do")
-  }
-}
-
+// This uses no Habit, so that it checks the sentence and not the search's idea of it.
 test "a player who does just what level 1 warns against loses, in any town" (number: u32) {
+  expect lesson(1).advice == "If every dog barks on every beat that it can, the hawk wins."
   puzzle = generate(1, number)
-  town = puzzle.solution.town
-  var now = Model.new(town)
-  for _ in 0..puzzle.last_beat() { now.bark(heedless_barkers(lesson(1).advice, town, now)) }
+  var now = Model.new(puzzle.solution.town)
+  for _ in 0..puzzle.last_beat() {
+    now.bark(now.dogs().filter(dog => now.is_warned[dog] and now.breath[dog] > 0))
+  }
+
   expect now.is_warned.has(false)
 }
 

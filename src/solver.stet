@@ -10,7 +10,7 @@ import ./town { DogId, Town, max_dogs }
 
 // A way to play without thinking much. A town makes a good puzzle if these don't save it.
 pub type Habit =
-  | all_at_once    // Every dog barks as soon as it can, if anyone who hears it needs the warning.
+  | all_at_once    // Every dog barks whenever it can, if anyone who hears it needs the warning.
   | one_bark_each  // No dog barks twice.
   | greedy         // Each beat warns as many dogs as it can.
   | no_collisions  // No beat confuses anyone.
