@@ -133,12 +133,10 @@ pub fn Alarm.news(self, at: Size) -> News {
   require at < @beats.size
   claim every dog: DogId { result.barkers.has(dog) == @beats[at].has(dog) }
   claim every dog: DogId {
-    if dog < @town.dogs.size {
-      was_told = has_been_told(@town, @beats[..at], dog)
-      barks_heard = @beats[at].count(barker => @town.hears(dog, barker))
-      result.warned.has(dog) == (not was_told and barks_heard == 1)
-        and result.confused.has(dog) == (not was_told and barks_heard >= 2)
-    }
+    needs_warning = dog < @town.dogs.size and not has_been_told(@town, @beats[..at], dog)
+    barks_heard = @beats[at].count(barker => @town.hears(dog, barker))
+    result.warned.has(dog) == (needs_warning and barks_heard == 1)
+      and result.confused.has(dog) == (needs_warning and barks_heard >= 2)
   }
 
   before = @after(at)

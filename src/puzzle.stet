@@ -76,6 +76,14 @@ pub type Puzzle { pub readonly solution: Alarm }
 
 // Returns none if the town can't be saved in that many beats.
 pub fn Puzzle.of(town: Town, most_beats: Size) -> Puzzle? {
+  claim if result is some(puzzle) {
+    puzzle.solution.town == town and puzzle.solution.beats.size <= most_beats
+  }
+
+  claim every game: Alarm {
+    if is_win_from(game, town, []) and game.beats.size <= most_beats { result is not none }
+  }
+
   Puzzle { solution: try finish(Alarm.new(town), most_beats) }
 }
 

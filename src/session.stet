@@ -84,6 +84,9 @@ pub fn Session.respond(edit self, command: Command) -> Text {
     identical(@game.puzzle, generate(@level, @town_number))
   }
 
+  // The hint that I'm shown is the proved one, for the game that I'm playing.
+  claim if command is :word(:hint) { result == hint(old @game) }
+
   match command {
     :bark(beat) => @bark(beat)
     :word(:wait) => @bark(Set())
