@@ -76,6 +76,13 @@ test "barking all at once loses a town that can be saved" {
   expect not can_win_by_habit(fork, :all_at_once, 3)
 }
 
+test "a greedy player can win by wasting a bark, which rules out a tempting beat later" {
+  rows: [Str] = ["  2   1", " 1 1 2 1", "1 2 2 1 1", "   1 1   1", "1 1 1 0"]
+  town = Town { ..sketch(rows, ridges: ["JM"]), lookout: 1 }
+  expect Model.new(town).fewest_beats(5) == 5 and Model.new(town).fewest_beats(5, :greedy) == 5
+  expect can_win_by_habit(town, :greedy, 5)
+}
+
 // The same search as above, for a player who keeps to a habit.
 fn can_win_plainly_by(habit: Habit, alarm: Alarm, last_beat: Int) -> Bool {
   if alarm.is_everyone_warned() { return true }
