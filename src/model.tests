@@ -64,7 +64,7 @@ fn Model.helpers(self) -> List<DogId> {
   })
 }
 
-fn Model.choices(self, habit: Habit?) -> List<List<DogId>> {
+pub fn Model.choices(self, habit: Habit?) -> List<List<DogId>> {
   if habit is some(:all_at_once) { return [@helpers()] }
   var choices: List<List<DogId>> = [[]]
   for dog in @helpers() { choices.append(choices.map(others => others + [dog])) }

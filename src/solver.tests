@@ -1,4 +1,5 @@
 import random
+import ./landscape { Plot, random_town }
 import ./model { Model }
 import ./puzzle { Level, generate, last_level }
 import ./samples { beat, played, sketch, triangle }
@@ -116,6 +117,27 @@ test "agrees with trying everything that a habit allows" {
     var rng = random.new(seed)
     town = small_town(edit rng)
     expect can_win_by_habit(town, habit, 3) == can_win_plainly_by(habit, Alarm.new(town), 3)
+  }
+}
+
+// That the shortcuts lose no win is only proved for a player who may play any beat. These habits
+// limit the beats, so the search has to try each one that they allow.
+test "the search tries just the beats that a habit allows, in any position" (seed: u32) {
+  var rng = random.new(seed)
+  town = random_town(Plot { columns: 6, rows: 5, dog_count: 26, ridge_count: 1 }, edit rng)
+  var alarm = Alarm.new(town), model = Model.new(town)
+  for _ in 0..5 {
+    for habit in [Habit.all_at_once, Habit.greedy, Habit.no_collisions] {
+      tried = Search.new(town, habit).choices(position_of(alarm)).map(chorus => chorus.barkers)
+      allowed = model.choices(habit).map(barkers => pack_where(town, dog => barkers.has(dog)))
+
+      // A silent beat changes nothing but the time, so it's left out.
+      expect tried.filter(pack => pack != 0).sorted() == allowed.filter(pack => pack != 0).sorted()
+    }
+
+    barkers = town.everyone().filter(dog => alarm.refusal(dog) is none and rng.chance(0.7))
+    alarm.bark(Set.of(barkers))
+    model.bark(barkers)
   }
 }
 
