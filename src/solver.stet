@@ -178,15 +178,30 @@ fn Search.full_chorus(self, position: Position) -> Chorus {
   chorus
 }
 
+// Lists the beats that warn the most, idlers and all. For a greedy player, more breath can hurt: it
+// may allow a beat that warns more and then loses.
+fn Search.greediest_choruses(self, position: Position) -> List<Chorus> {
+  var found: List<Chorus> = [Chorus {}]
+  for dog, in_earshot in @earshot {
+    listeners = in_earshot & ~position.warned
+    if (position.warned & position.can_bark & only(dog)) != 0 and listeners != 0 {
+      found.append(found.map(chorus => chorus.joined_by(dog, listeners)))
+    }
+  }
+
+  most = found.map(chorus => chorus.gain()).max()
+  found[1..].filter(chorus => chorus.gain() == most)
+}
+
 fn Search.choices(self, position: Position) -> List<Chorus> {
   claim if @habit is none { stands_for_all(result, @earshot, position) }
 
-  choruses = @choruses(position)
   match @habit {
-    none | some(:one_bark_each) => choruses  // That habit limits the breath, and not the beats.
+    // That habit limits the breath, and not the beats.
+    none | some(:one_bark_each) => @choruses(position)
     some(:all_at_once) => [@full_chorus(position)]
-    some(:greedy) => choruses.filter(chorus => chorus.gain() == choruses[0].gain())
-    some(:no_collisions) => choruses.filter(chorus => chorus.heard_more == 0)
+    some(:greedy) => @greediest_choruses(position)
+    some(:no_collisions) => @choruses(position).filter(chorus => chorus.heard_more == 0)
   }
 }
 
