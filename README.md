@@ -60,11 +60,13 @@ schedule that does.
 
 **Only tested:**
 - That a town is found for each level, and that the level's advice is true of it. A separate, plain
-  search confirms the advice in six towns a level.
+  search confirms the advice in six towns a level, and level 1's is played out in towns drawn at
+  random. Where advice rules out a kind of beat, both searches have to list the same such beats.
 - That a number always gives the same town. Six towns a level are pinned, and so is the example
   above.
 - The map and the lines under it, which are read back and compared with a model of the rules.
-- How a hint or the answer names its dogs. The tests type them back in, and have to win.
+- How a hint or the answer names its dogs. The tests type the lists back in as they're printed,
+  and have to win.
 - Reading commands and options, color, exit codes and all other text.
 
 ## The code
