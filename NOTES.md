@@ -1,18 +1,9 @@
 # Notes
 
 ## Open questions
-SPEC.md is a brief, so these were decided here. The owner may want them otherwise.
-- **How far does a bark carry?** To the six mounds around the barker, unless a ridge is in between.
-- **How much breath is there?** Up to two barks a dog, for the whole game. Resting gives none back.
-- **How tight is the hawk?** It lands right after the last beat of the shortest schedule, so there's
-  no beat to spare. To make up for that, undoing a beat is free.
-- **Is it a collision if the listener was already warned?** No. It loses nothing, and isn't marked.
-- **If a town's advice turns out false, does rule 10 or rule 11 give way?** The advice is reworded
-  if it can be. Otherwise that number gets another town, and all other numbers keep theirs.
-- **Should `undo` take a count?** It doesn't, so "Undo 2 beats" means typing `undo` twice, and
-  `undo 2` is refused.
-- **Should `bd` work as well as `b d`?** It does, at the price that a misspelled command plays a
-  beat if all of its letters are ready.
+- **With a save, what do `--level` or `--town` alone come to?** What they do without one: a missing
+  level is 1, and a missing town is random. So `--level 3` alone doesn't resume a level 3 game. It
+  starts another town, and the old beats are gone.
 
 ## Rules that must always hold
 1. A dog is warned when exactly one bark reaches it on a beat, and in no other way. Only the lookout
@@ -26,20 +17,47 @@ SPEC.md is a brief, so these were decided here. The owner may want them otherwis
    that's refused costs me nothing.
 8. If I'm told that the town can't be saved from here, it can't.
 9. `undo` and `restart` leave the game exactly as it was before the beats that they take back.
-10. What a level's advice says is true of every town at that level.
-11. A level and a town number give the same town, in this version and in later ones.
+10. What a level's advice says is true of every town at that level. If it turns out false, it's
+    reworded.
+11. A level and a town number give the same town, in this version and in later ones, with no
+    exception, since my stars rest on it.
+12. Par can always be made, and can never be beaten.
+13. With a save file, however the game stops, I come back to every star, and to the last position
+    shown or the one just after it.
+14. No win that follows help in that town earns more than 1 star, in this sitting or a later one
+    with the same save.
 
 ## Other rules that a player would notice
-- A dog with no breath can't bark, and still has to be warned.
+- A bark carries to the six mounds around the barker, unless a ridge is in between.
+- A dog has up to two barks for the whole game, and resting gives none back. One with no breath
+  can't bark, and still has to be warned.
+- Barks that reach a dog who was already warned aren't a collision.
 - The map marks the latest beat's collisions, and those barks that reached a dog who needed one.
 - A command's word wins over dogs that spell it: `map` shows the map, and `m a p` makes three bark.
   `?` means `help`, and `exit` means `quit`.
-- Any other word that's alone on a line is dogs run together, as `bd` is.
+- Any other word that's alone on a line is dogs run together, as `bd` is. So a misspelled command
+  plays a beat if all of its letters are ready.
 - In a line of several words, each is one dog's letter or `and`, so `B, C and H` can be typed as a
   hint prints it. Any other word gets the line refused, as in `d bark` or `bc h`.
 - A line that names a dog twice is refused. A blank line repeats the question, and spends no beat.
+- `undo` takes no count, so "Undo 2 beats" means typing it twice.
 - `undo` and `restart` work after the game is won or lost, and `next` works without a win.
 - `new` goes to the next town number. `next` keeps the number, but at level 5 it acts as `new`.
-- Nothing is saved. Quitting or the end of input exits with 0, whether or not the town was saved. A
-  wrong option or input that can't be read exits with 2. Output that can't be written exits with
-  101, or with 141 if its pipe was closed.
+- Par is the fewest barks of any schedule that saves the town in time. My barks count even if they
+  warn nobody, but not once they're taken back. `answer` makes par, and a hint's beat begins a win
+  with the fewest barks still possible.
+- No start or reply takes more than a few seconds.
+- A town is its level and number. `answer` is always help there, and so is `hint` unless the game is
+  won. A win earns 1 star after help, and otherwise 2, or 3 if it makes par. Only the winning beat's
+  reply says so. Each town keeps its best, and `undo` and `restart` take back neither stars nor help.
+- `scores` spends no beat, and lists the towns that I've won by level and then number.
+- Without `--save` nothing is written, and stars and help last for the sitting.
+- A save keeps stars, help and my place, and is up to date before each reply is printed. Play
+  resumes there, even in a game that's over, unless the options come to another town.
+- A save is refused, and left untouched, if it can't be read, isn't whole, holds beats that the
+  rules don't allow, or is in use by another game. That goes even if I ask for another town.
+- A save that can't be written ends the game before the reply, or before the introduction, and the
+  last good save is kept.
+- Quitting or the end of input exits with 0, whether or not the town was saved. A wrong option,
+  input that can't be read, or a save that's refused or can't be written exits with 2. Output that
+  can't be written exits with 101, or with 141 if its pipe was closed.
