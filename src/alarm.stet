@@ -33,6 +33,8 @@ pub spec fn is_safe(alarm: Alarm) -> Bool {
   every dog in 0..alarm.town.dogs.size { has_been_told(alarm.town, alarm.beats, dog) }
 }
 
+pub spec fn barks_in(beats: [Beat]) -> Int { beats.sum(beat => beat.size) }
+
 // The game begins with these beats in this town, and warns everyone. Every Alarm keeps the rules,
 // so `every game: Alarm` covers all that a player could do.
 pub spec fn is_win_from(game: Alarm, town: Town, beats: [Beat]) -> Bool {
@@ -72,6 +74,13 @@ pub fn Alarm.breath_left(self, dog: DogId) -> Int {
   require dog < @town.dogs.size
 
   @town.dogs[dog].breath - @beats.count(beat => beat.has(dog))
+}
+
+// Every bark counts, even one that warned nobody.
+pub fn Alarm.bark_count(self) -> Int {
+  claim result == barks_in(@beats)
+
+  @beats.sum(beat => beat.size)
 }
 
 // Says why a dog can't bark on the next beat, or returns none if it can.

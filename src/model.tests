@@ -79,18 +79,20 @@ pub fn Model.choices(self, habit: Habit?) -> List<List<DogId>> {
   choices
 }
 
-// Lists every state that a beat can lead to. A dog that's no more help is given no breath, so that
-// states which differ only in that count as one.
-fn Model.next_states(self, habit: Habit?) -> List<Model> {
-  @choices(habit).map(barkers => {
-    var next = copy self
-    next.bark(barkers)
-    for dog, listeners in @earshot {
-      if listeners.all(listener => next.is_warned[listener]) { next.breath[dog] = 0 }
-    }
+// The state that a beat leads to. A dog that's no more help is given no breath, so that states
+// which differ only in that count as one.
+fn Model.after(self, barkers: [DogId]) -> Model {
+  var next = copy self
+  next.bark(barkers)
+  for dog, listeners in @earshot {
+    if listeners.all(listener => next.is_warned[listener]) { next.breath[dog] = 0 }
+  }
 
-    next
-  })
+  next
+}
+
+fn Model.next_states(self, habit: Habit?) -> List<Model> {
+  @choices(habit).map(barkers => @after(barkers))
 }
 
 // Tries every choice on every beat, breadth first, with none of the solver's shortcuts. Returns
@@ -109,4 +111,22 @@ pub fn Model.fewest_beats(self, limit: Int, habit: Habit? = none) -> Int? {
   }
 
   none
+}
+
+// Plays every choice for that many beats, and keeps the cheapest way to each state. Returns none if
+// no way of playing warns everyone.
+pub fn Model.fewest_barks(self, beat_count: Int) -> Int? {
+  var costs = Map.of_pairs([((@is_warned, @breath), 0)])
+  for _ in 0..beat_count {
+    for (is_warned, breath), spent in replace(edit costs, Map()) {
+      state = Model { earshot: @earshot, is_warned, breath }
+      for barkers in state.choices(none) {
+        next = state.after(barkers)
+        edit cost = costs.get_or_insert((next.is_warned, next.breath), spent + barkers.size)
+        cost = min(cost, spent + barkers.size)
+      }
+    }
+  }
+
+  costs.filter_map((state, cost) => if state.0.has(false) { none } else { cost }).min()
 }

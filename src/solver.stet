@@ -1,11 +1,12 @@
-// Finds the quickest way to warn a town. The search works on bit masks for speed, and whatever it
-// finds is then played on a real Alarm, so a slip here can't produce a schedule that breaks a rule.
+// Finds the way to warn a town in the fewest beats, or with the fewest barks. The search works on
+// bit masks for speed, and whatever it finds is then played on a real Alarm, so a slip here can't
+// produce a schedule that breaks a rule.
 //
 // With no habit, it's also proved to miss nothing. proofs/masks shows that its shortcuts lose no
 // win, and proofs/games that every win by the game's own rules is a win on masks.
 part proofs/masks, proofs/games
 
-import ./alarm { Alarm, Beat, has_been_told, is_safe, is_win_from }
+import ./alarm { Alarm, Beat, barks_in, has_been_told, is_safe, is_win_from }
 import ./town { DogId, Town, max_dogs }
 
 // A way to play without thinking much. A town makes a good puzzle if these don't save it.
@@ -35,8 +36,11 @@ fn pack_where(town: Town, belongs: fn(DogId) -> Bool) -> Pack {
   pack
 }
 
-// All that matters about a game so far.
-data Position { warned: Pack, can_bark: Pack, can_bark_twice: Pack }
+// All that matters about a game so far. The whole town may only spend `barks_left` more barks, and
+// has lost if that goes below 0.
+data Position { warned: Pack, can_bark: Pack, can_bark_twice: Pack, barks_left: Int }
+
+const any_barks = Int.max_value()
 
 // Some barkers, and which of the dogs that aren't yet warned hear them.
 data Chorus { barkers: Pack = 0, heard_once: Pack = 0, heard_more: Pack = 0 }
@@ -57,6 +61,7 @@ fn Position.after(self, chorus: Chorus) -> Position {
     warned: @warned | chorus.heard_once,
     can_bark: (@can_bark & ~chorus.barkers) | @can_bark_twice,
     can_bark_twice: @can_bark_twice & ~chorus.barkers,
+    barks_left: @barks_left - chorus.barkers.count_ones(),
   }
 }
 
@@ -213,6 +218,7 @@ fn Search.win(edit self, position: Position, beats_left: Int) -> List<Pack>? {
     not is_winnable(@earshot, @everyone, position, beats_left)
   }
 
+  if position.barks_left < 0 { return none }
   if position.warned == @everyone { return List<Pack>() }
   if not @is_in_reach(position, beats_left) or @dead_ends.has((position, beats_left)) {
     return none
@@ -237,13 +243,14 @@ fn Search.win(edit self, position: Position, beats_left: Int) -> List<Pack>? {
   none
 }
 
-fn position_of(alarm: Alarm) -> Position {
-  claim is_position_of(result, alarm)
+fn position_of(alarm: Alarm, barks_left: Int = any_barks) -> Position {
+  claim is_position_of(result, alarm) and result.barks_left == barks_left
 
   Position {
     warned: pack_where(alarm.town, dog => alarm.is_warned(dog)),
     can_bark: pack_where(alarm.town, dog => alarm.breath_left(dog) >= 1),
     can_bark_twice: pack_where(alarm.town, dog => alarm.breath_left(dog) == 2),
+    barks_left,
   }
 }
 
@@ -253,7 +260,7 @@ pub fn can_win_by_habit(town: Town, habit: Habit, beat_count: Size) -> Bool {
   search.win(position, beat_count) is not none
 }
 
-fn shortest_win(alarm: Alarm, beats_left: Int) -> List<Pack>? {
+fn shortest_win(alarm: Alarm, beats_left: Int, barks_left: Int) -> List<Pack>? {
   claim every game: Alarm {
     if is_win_from(game, alarm.town, alarm.beats)
         and game.beats.size - alarm.beats.size <= beats_left {
@@ -262,7 +269,7 @@ fn shortest_win(alarm: Alarm, beats_left: Int) -> List<Pack>? {
   }
 
   var search = Search.new(alarm.town, none)
-  position = position_of(alarm)
+  position = position_of(alarm, barks_left)
   spec (earshot, everyone) = (search.earshot, search.everyone)
   prove every game: Alarm {
     if is_win_from(game, alarm.town, alarm.beats) {
@@ -283,8 +290,9 @@ fn shortest_win(alarm: Alarm, beats_left: Int) -> List<Pack>? {
 }
 
 // Plays on until everyone is warned, in as few beats as possible. Returns none if that can't be
-// done by the end of `last_beat`, which counts the beats that were already played too.
-pub fn finish(start: Alarm, last_beat: Size) -> Alarm? {
+// done by the end of `last_beat` and with `most_barks`, both of which count what was already
+// played.
+pub fn finish(start: Alarm, last_beat: Size, most_barks: Int = any_barks) -> Alarm? {
   claim if result is some(done) {
     done.town == start.town
       and start.beats.size <= done.beats.size <= last_beat
@@ -299,7 +307,7 @@ pub fn finish(start: Alarm, last_beat: Size) -> Alarm? {
     }
   }
 
-  schedule = try shortest_win(start, last_beat - start.beats.size)
+  schedule = try shortest_win(start, last_beat - start.beats.size, most_barks - start.bark_count())
   var alarm = start
   for at, barkers in schedule {
     invariant alarm.beats.size == start.beats.size + at
@@ -313,4 +321,11 @@ pub fn finish(start: Alarm, last_beat: Size) -> Alarm? {
   }
 
   alarm
+}
+
+// Like `finish`, but spends as few barks as possible, even if that takes longer.
+pub fn finish_with_fewest_barks(start: Alarm, last_beat: Size) -> Alarm? {
+  var best = try finish(start, last_beat)
+  while finish(start, last_beat, best.bark_count() - 1) is some(cheaper) { best = cheaper }
+  best
 }

@@ -54,6 +54,38 @@ test "agrees with trying everything, from the start and from partway through" {
   expect wins >= 30 and losses >= 30
 }
 
+// Tries every way of playing on, idle and silent beats included.
+fn fewest_barks_plainly(alarm: Alarm, last_beat: Int) -> Int? {
+  if alarm.is_everyone_warned() { return alarm.beats.flat_map(beat => beat.keys()).size }
+  if alarm.beats.size == last_beat { return none }
+  every_next_beat(alarm).filter_map(next => fewest_barks_plainly(next, last_beat)).min()
+}
+
+test "spends no more barks than trying everything does" {
+  set_time_limit(120s)
+  var savings = 0
+  for seed in 0..120 {
+    var rng = random.new(seed)
+    var alarm = Alarm.new(small_town(edit rng))
+    for _ in 0..seed % 3 {
+      ready = alarm.town.everyone().filter(dog => alarm.refusal(dog) is none)
+      alarm.bark(Set.of(rng.sample(ready, 1 + rng.below(3))))
+    }
+
+    fewest = fewest_barks_plainly(alarm, 4)
+    expect finish_with_fewest_barks(alarm, 4).map(done => done.bark_count()) == fewest
+    if finish(alarm, 4).map(done => done.bark_count()) != fewest { savings += 1 }
+  }
+
+  expect savings > 0
+}
+
+test "a limit on barks counts those that were already spent" {
+  expect finish(played(triangle(), ["A", "BC"]), 3, most_barks: 4) is not none
+  expect finish(played(triangle(), ["A", "BC"]), 3, most_barks: 3) is none
+  expect finish(played(triangle(), ["A", "BC", "B"]), 3, most_barks: 3) is none
+}
+
 test "dogs take turns when their barks would collide" {
   expect finish(played(triangle(), []), 2) is none
   expect finish(played(triangle(), []), 9)?.beats == [beat("A"), beat("B"), beat("C")]
@@ -158,6 +190,8 @@ test "agrees with the model partway through games of 26 dogs and 7 beats" {
 
     fewest = model.fewest_beats(7 - alarm.beats.size)
     expect finish(alarm, 7).map(done => done.beats.size - alarm.beats.size) == fewest
+    expect finish_with_fewest_barks(alarm, 7).map(done => done.bark_count() - alarm.bark_count())
+      == model.fewest_barks(7 - alarm.beats.size)
     if fewest is none { losses += 1 } else { wins += 1 }
   }
 

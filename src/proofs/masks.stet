@@ -30,6 +30,7 @@ spec fn after_beat(earshot: [Pack], position: Position, barkers: Pack) -> Positi
     warned: position.warned | (reached_by(earshot, barkers, n) & ~jammed_by(earshot, barkers, n)),
     can_bark: position.can_bark & (~barkers | position.can_bark_twice),
     can_bark_twice: position.can_bark_twice & ~barkers,
+    barks_left: position.barks_left - barkers.count_ones(),
   }
 }
 
