@@ -23,6 +23,7 @@ Type the letters of the dogs that bark. In town 2, typing `e`, `b c h` and then 
 
     Beat 3: D and F bark, warning nobody. Calls collide at G!
     Hawk          ~v~  TOWN   0 beats left, 8 of 9 warned
+    Barks: 6, par 4
     The hawk lands, and G never got the warning.
 
 A line joins dogs that hear each other, `^^` is a ridge, and a digit counts a dog's barks left.

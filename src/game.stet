@@ -1,7 +1,7 @@
 // One attempt at a puzzle: the player's beats, against the hawk's deadline.
 import ./alarm { Alarm, Beat, is_safe, is_win_from }
 import ./puzzle { Puzzle }
-import ./solver { finish }
+import ./solver { finish_with_fewest_barks }
 
 pub type Outcome = playing | saved | too_late
 
@@ -67,7 +67,7 @@ pub spec fn can_be_saved(game: Game, beats_kept: Int) -> Bool {
 // A way to win that begins with the first `beats_kept` of the player's own beats.
 pub data Plan { beats_kept: Size, win: Alarm }
 
-// Finds a way to win that takes back as few beats as possible.
+// Finds a way to win that takes back as few beats as possible, and then spends the fewest barks.
 pub fn Game.plan(self) -> Plan {
   claim result.win.town == @alarm.town and is_safe(result.win)
   claim result.beats_kept <= result.win.beats.size <= @puzzle.solution.beats.size
@@ -77,7 +77,7 @@ pub fn Game.plan(self) -> Plan {
   claim every more in result.beats_kept + 1..@alarm.beats.size + 1 { not can_be_saved(self, more) }
 
   for beats_kept in reverse 1..=@alarm.beats.size {
-    if finish(@alarm.after(beats_kept), @puzzle.last_beat()) is some(win) {
+    if finish_with_fewest_barks(@alarm.after(beats_kept), @puzzle.last_beat()) is some(win) {
       return Plan { beats_kept, win }
     }
   }

@@ -1,4 +1,6 @@
+import random
 import ./alarm { Refusal }
+import ./model { Model }
 import ./puzzle { Level, generate, last_level }
 import ./samples { beat, triangle }
 
@@ -38,4 +40,21 @@ test "a player who asks for a plan on every beat wins, and never has to go back"
   }
 
   expect game.outcome() == :saved and game.beats_left() == 0
+  expect game.alarm.bark_count() == game.puzzle.par()
+}
+
+test "after any play, a plan spends the fewest barks that the model can" (seed: u32) {
+  var rng = random.new(seed), game = Game.new(generate(Level(rng.between(1, 3)), seed))
+  var model = Model.new(game.alarm.town), spent = 0
+  while game.outcome() is :playing {
+    fewest = model.fewest_barks(game.beats_left()) else break
+    plan = game.plan()
+    expect plan.beats_kept == game.alarm.beats.size and plan.win.bark_count() == spent + fewest
+
+    barkers =
+      game.alarm.town.everyone().filter(dog => game.alarm.refusal(dog) is none and rng.chance(0.8))
+    game.bark(Set.of(barkers))
+    model.bark(barkers)
+    spent += barkers.size
+  }
 }

@@ -20,6 +20,7 @@ const rules = """
     collide, and it learns nothing.
   - A dog can bark from the beat after it's warned.
   - The number on a mound is how many barks its dog has left.
+  - Par is the fewest barks that can save the town in time. Every bark counts.
   """
 
 const victory = """
@@ -100,7 +101,8 @@ pub fn scene(game: Game, look: Look) -> Text {
     (alarm.news(at), report(at, alarm.news(at)))
   }
 
-  "\n{draw(alarm, news, look)}\n\n{caption}\n{hawk_track(game)}\n{prompt(game)}"
+  barks = "Barks: {alarm.bark_count()}, par {game.puzzle.par()}"
+  "\n{draw(alarm, news, look)}\n\n{caption}\n{hawk_track(game)}\n{barks}\n{prompt(game)}"
 }
 
 pub fn hint(game: Game) -> Text {

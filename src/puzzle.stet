@@ -2,7 +2,7 @@
 import random
 import ./alarm { Alarm, has_been_told, is_win_from }
 import ./landscape { Plot, random_town }
-import ./solver { Habit, can_win_by_habit, finish }
+import ./solver { Habit, can_win_by_habit, finish, finish_with_fewest_barks }
 import ./town { Town }
 
 pub const last_level = 5
@@ -63,7 +63,7 @@ const lessons: List<Lesson> = [
 
 pub fn lesson(level: Level) -> Lesson { lessons[level - 1] }
 
-// A town, and a game in which it was saved. That game is an Alarm, so it kept every rule.
+// A town, and a game in which it was saved at par. That game is an Alarm, so it kept every rule.
 pub type Puzzle { pub readonly solution: Alarm }
   // Every town can be saved before the hawk lands.
   claim every dog in 0..@solution.town.dogs.size {
@@ -84,25 +84,34 @@ pub fn Puzzle.of(town: Town, most_beats: Size) -> Puzzle? {
     if is_win_from(game, town, []) and game.beats.size <= most_beats { result is not none }
   }
 
-  Puzzle { solution: try finish(Alarm.new(town), most_beats) }
+  start = Alarm.new(town)
+  quickest = try finish(start, most_beats)
+  Puzzle { solution: try finish_with_fewest_barks(start, quickest.beats.size) }
 }
 
 // The hawk lands as soon as this beat is over.
 pub fn Puzzle.last_beat(self) -> Size { @solution.beats.size }
 
-fn Puzzle.teaches(self, lesson: Lesson) -> Bool {
-  town = @solution.town
-  @last_beat() >= lesson.fewest_beats
+// The fewest barks that save the town in time.
+pub fn Puzzle.par(self) -> Int { @solution.bark_count() }
+
+fn teaches(town: Town, last_beat: Size, lesson: Lesson) -> Bool {
+  last_beat >= lesson.fewest_beats
     and town.ridges.any(ridge => ridge.parts_two_of(town.dogs))
-    and not lesson.defeats.any(habit => can_win_by_habit(town, habit, @last_beat()))
+    and not lesson.defeats.any(habit => can_win_by_habit(town, habit, last_beat))
 }
 
-// The same level and town number always give the same puzzle.
+// The same level and town number always give the same puzzle. Saved stars rest on that, so if a
+// lesson's advice turns out false, reword it and leave the choice of towns alone.
 pub fn generate(level: Level, town_number: u32) -> Puzzle {
   wanted = lesson(level)
   var rng = random.stream(town_number, level)
   loop {
-    puzzle = Puzzle.of(random_town(wanted.plot, edit rng), wanted.most_beats) else continue
-    if puzzle.teaches(wanted) { return puzzle }
+    // Most towns are passed over, so par is only worked out for the one that's chosen.
+    town = random_town(wanted.plot, edit rng)
+    quickest = finish(Alarm.new(town), wanted.most_beats) else continue
+    if teaches(town, quickest.beats.size, wanted) {
+      return Puzzle.of(town, wanted.most_beats) else panic("the town was just saved")
+    }
   }
 }

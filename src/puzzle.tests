@@ -5,6 +5,7 @@ import ./town { Spot }
 
 expect lessons.size == last_level
 expect Puzzle.of(triangle(), 9)?.last_beat() == 3
+expect Puzzle.of(triangle(), 9)?.par() == 3
 expect Puzzle.of(triangle(), 2) is none
 expect Puzzle.of(sketch(["0 1"]), 9) is none
 
@@ -34,7 +35,7 @@ fn habits_ruled_out(advice: Str) -> List<Habit> {
   }
 }
 
-test "by the model, each level's advice is true, and the hawk leaves no beat to spare" {
+test "by the model, the advice is true, the hawk leaves no beat to spare, and par is right" {
   set_time_limit(120s)
   (level, dog_count, fewest, most) =
     each((1, 9, 3, 3), (2, 13, 4, 4), (3, 17, 4, 5), (4, 21, 5, 6), (5, 26, 5, 7))
@@ -42,6 +43,7 @@ test "by the model, each level's advice is true, and the hawk leaves no beat to 
   start = Model.new(puzzle.solution.town)
   expect start.dogs().size == dog_count and fewest <= puzzle.last_beat() <= most
   expect start.fewest_beats(most) == puzzle.last_beat()
+  expect start.fewest_barks(puzzle.last_beat()) == puzzle.par()
   for habit in habits_ruled_out(lesson(Level(level)).advice) + [:all_at_once] {
     expect start.fewest_beats(puzzle.last_beat(), habit) is none
   }

@@ -25,13 +25,14 @@ test "a beat shows the map, the news and the hawk" {
   expect reply.ends_with("""
     Beat 2: B and C bark, warning D and F. Calls collide at E!
     Hawk       ~v~  .  TOWN   1 beat left, 5 of 6 warned
+    Barks: 3, par 3
     Who barks on beat 3? Ready: B
     """)
 }
 
 test "a win" {
   won = "The hawk swoops on empty mounds. Everyone is safe!"
-  expect answer_to(["a", "bc", "b"]).contains("0 beats left, 6 of 6 warned\n{won}")
+  expect answer_to(["a", "bc", "b"]).contains("0 beats left, 6 of 6 warned\nBarks: 4, par 3\n{won}")
   expect answer_to(["a", "bc", "b", "wait"]).starts_with(won)
 }
 
@@ -45,9 +46,11 @@ test "a town that's out of breath with a beat to go says so, and the hint agrees
   fork = Puzzle.of(sketch(["  1", " 1 1", "0 0 0"]), 9) else panic("the fork can be saved")
   var session = Session { level: 1, town_number: 0, game: Game.new(fork), look: :plain }
   _ = session.respond(parse("a"))
-  expect session.respond(parse("b c")).ends_with(
-    "1 beat left, 5 of 6 warned\nEvery warned dog is out of breath. Type undo, restart or hint."
-  )
+  expect session.respond(parse("b c")).ends_with("""
+    1 beat left, 5 of 6 warned
+    Barks: 3, par 3
+    Every warned dog is out of breath. Type undo, restart or hint.
+    """)
   expect follow_hints(edit session) == ["undo", "B", "C"]
 }
 
@@ -109,7 +112,7 @@ fn expect_true_report(report: Str, before: Model, number: Int, beat: Beat) {
 }
 
 // Expects all that's printed after a command to be right for a game of these beats.
-fn expect_true_scene(scene: Str, town: Town, beats: [Beat], last_beat: Int) {
+fn expect_true_scene(scene: Str, town: Town, beats: [Beat], last_beat: Int, par: Int) {
   (picture, some(words)) = scene.cut_text(if beats.is_empty() { "\n\n[A2]" } else { "\n\nBeat" })
     else panic("a scene has a caption")
   expect_true_map(picture, town, beats)
@@ -134,7 +137,8 @@ fn expect_true_scene(scene: Str, town: Town, beats: [Beat], last_beat: Int) {
   }
 
   warned = "{town.dogs.size - unwarned.size} of {town.dogs.size} warned"
-  expect unpunctuated("{words}\n").contains(" {left} left {warned}\n{question}")
+  barks = "Barks: {beats.flat_map(beat => beat.keys()).size} par {par}"
+  expect unpunctuated("{words}\n").contains(" {left} left {warned}\n{barks}\n{question}")
 }
 
 test "through barks, slips, undos and restarts, every screen agrees with the model" {
@@ -143,6 +147,7 @@ test "through barks, slips, undos and restarts, every screen agrees with the mod
   var session = Session.new(level, 2), rng = random.new(level), beats = List<Beat>()
   town = copy session.game.alarm.town
   last_beat = session.game.puzzle.last_beat()
+  par = Model.new(town).fewest_barks(last_beat) else panic("the town can be saved")
   for _ in 0..150 {
     now = model_after(town, beats)
     ready = ready_dogs(now)
@@ -167,7 +172,7 @@ test "through barks, slips, undos and restarts, every screen agrees with the mod
     reply = session.respond(parse(line))
     shown = session.respond(parse("map"))
     expect (reply == shown) == (beats.size != played or line == "restart")
-    expect_true_scene(shown, town, beats, last_beat)
+    expect_true_scene(shown, town, beats, last_beat, par)
   }
 }
 
@@ -209,6 +214,7 @@ test "typing what the hints say wins, where it takes several barkers on a beat" 
   var session = Session.new(Level(each(3..=last_level)), each<u32>(2, 3))
   typed = follow_hints(edit session)
   expect not typed.has("undo")
+  expect session.game.alarm.bark_count() == session.game.puzzle.par()
   expect typed.any(line => line.words().count() >= 3)
 }
 

@@ -20,7 +20,7 @@ status=0
 [ "$status" = 2 ]
 expect_text 'bark: '
 
-# The answer that's printed wins when it's typed back in, for many towns of each level.
+# The answer that's printed wins at par when it's typed back in, for many towns of each level.
 for level in 1 2 3 4 5; do
   for town in $(seq 0 9) 4294967295; do
     echo answer | "$PROGRAM" --level $level --town "$town" > answer
@@ -28,5 +28,6 @@ for level in 1 2 3 4 5; do
     "$PROGRAM" --level $level --town "$town" < moves > out
     expect_text '0 beats left'
     expect_text 'Everyone is safe!'
+    grep '^Barks' out | tail -n 1 | grep -q '^Barks: \([0-9]*\), par \1$'
   done
 done
