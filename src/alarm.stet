@@ -1,6 +1,6 @@
 // How the warning spreads. An Alarm keeps only who barked on each beat, and works out the rest from
 // that, so there's no second record of who's warned that could fall out of step.
-import ./town { DogId, Town }
+import ./town { DogId, Town, max_dogs }
 
 // The dogs that bark together on one beat.
 pub type Beat = Set<DogId>
@@ -34,6 +34,14 @@ pub spec fn is_safe(alarm: Alarm) -> Bool {
 }
 
 pub spec fn barks_in(beats: [Beat]) -> Int { beats.sum(beat => beat.size) }
+
+pub proof fn barks_are_few(beats: [Beat]) {
+  claim 0 <= barks_in(beats) <= max_dogs * beats.size
+
+  prove every beat in beats { beat.size <= max_dogs } by {
+    pigeonhole_in_range(beat.keys(), dog => Int(dog), 0, max_dogs)
+  }
+}
 
 // The game begins with these beats in this town, and warns everyone. Every Alarm keeps the rules,
 // so `every game: Alarm` covers all that a player could do.

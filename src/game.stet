@@ -1,5 +1,5 @@
 // One attempt at a puzzle: the player's beats, against the hawk's deadline.
-import ./alarm { Alarm, Beat, is_safe, is_win_from }
+import ./alarm { Alarm, Beat, barks_in, is_safe, is_win_from }
 import ./puzzle { Puzzle }
 import ./solver { finish_with_fewest_barks }
 
@@ -75,6 +75,12 @@ pub fn Game.plan(self) -> Plan {
   claim identical(result.win.beats[..result.beats_kept], @alarm.beats[..result.beats_kept])
   claim can_be_saved(self, result.beats_kept)
   claim every more in result.beats_kept + 1..@alarm.beats.size + 1 { not can_be_saved(self, more) }
+  claim every other: Alarm {
+    if is_win_from(other, @alarm.town, @alarm.beats[..result.beats_kept])
+        and other.beats.size <= @puzzle.solution.beats.size {
+      barks_in(result.win.beats) <= barks_in(other.beats)
+    }
+  }
 
   for beats_kept in reverse 1..=@alarm.beats.size {
     if finish_with_fewest_barks(@alarm.after(beats_kept), @puzzle.last_beat()) is some(win) {

@@ -1,6 +1,6 @@
 // The levels, and the choice of a town that's worth playing at each.
 import random
-import ./alarm { Alarm, has_been_told, is_win_from }
+import ./alarm { Alarm, barks_are_few, barks_in, has_been_told, is_win_from }
 import ./landscape { Plot, random_town }
 import ./solver { Habit, can_win_by_habit, finish, finish_with_fewest_barks }
 import ./town { Town }
@@ -73,6 +73,12 @@ pub type Puzzle { pub readonly solution: Alarm }
   claim every game: Alarm {
     if is_win_from(game, @solution.town, []) { game.beats.size >= @solution.beats.size }
   }
+  // Par can't be beaten.
+  claim every game: Alarm {
+    if is_win_from(game, @solution.town, []) and game.beats.size <= @solution.beats.size {
+      barks_in(game.beats) >= barks_in(@solution.beats)
+    }
+  }
 
 // Returns none if the town can't be saved in that many beats.
 pub fn Puzzle.of(town: Town, most_beats: Size) -> Puzzle? {
@@ -84,6 +90,10 @@ pub fn Puzzle.of(town: Town, most_beats: Size) -> Puzzle? {
     if is_win_from(game, town, []) and game.beats.size <= most_beats { result is not none }
   }
 
+  prove every game: Alarm { barks_in(game.beats) <= Int.max_value() } by {
+    barks_are_few(game.beats)
+  }
+
   start = Alarm.new(town)
   quickest = try finish(start, most_beats)
   Puzzle { solution: try finish_with_fewest_barks(start, quickest.beats.size) }
@@ -93,7 +103,11 @@ pub fn Puzzle.of(town: Town, most_beats: Size) -> Puzzle? {
 pub fn Puzzle.last_beat(self) -> Size { @solution.beats.size }
 
 // The fewest barks that save the town in time.
-pub fn Puzzle.par(self) -> Int { @solution.bark_count() }
+pub fn Puzzle.par(self) -> Int {
+  claim result == barks_in(@solution.beats)
+
+  @solution.bark_count()
+}
 
 fn teaches(town: Town, last_beat: Size, lesson: Lesson) -> Bool {
   last_beat >= lesson.fewest_beats

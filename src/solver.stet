@@ -6,7 +6,7 @@
 // win, and proofs/games that every win by the game's own rules is a win on masks.
 part proofs/masks, proofs/games
 
-import ./alarm { Alarm, Beat, barks_in, has_been_told, is_safe, is_win_from }
+import ./alarm { Alarm, Beat, barks_are_few, barks_in, has_been_told, is_safe, is_win_from }
 import ./town { DogId, Town, max_dogs }
 
 // A way to play without thinking much. A town makes a good puzzle if these don't save it.
@@ -57,6 +57,8 @@ fn Chorus.joined_by(self, dog: Int, listeners: Pack) -> Chorus {
 fn Chorus.gain(self) -> Int { @heard_once.count_ones() }
 
 fn Position.after(self, chorus: Chorus) -> Position {
+  require @barks_left >= 0
+
   Position {
     warned: @warned | chorus.heard_once,
     can_bark: (@can_bark & ~chorus.barkers) | @can_bark_twice,
@@ -263,7 +265,8 @@ pub fn can_win_by_habit(town: Town, habit: Habit, beat_count: Size) -> Bool {
 fn shortest_win(alarm: Alarm, beats_left: Int, barks_left: Int) -> List<Pack>? {
   claim every game: Alarm {
     if is_win_from(game, alarm.town, alarm.beats)
-        and game.beats.size - alarm.beats.size <= beats_left {
+        and game.beats.size - alarm.beats.size <= beats_left
+        and barks_in(game.beats) - barks_in(alarm.beats) <= barks_left {
       result is some(schedule) and schedule.size <= game.beats.size - alarm.beats.size
     }
   }
@@ -272,7 +275,8 @@ fn shortest_win(alarm: Alarm, beats_left: Int, barks_left: Int) -> List<Pack>? {
   position = position_of(alarm, barks_left)
   spec (earshot, everyone) = (search.earshot, search.everyone)
   prove every game: Alarm {
-    if is_win_from(game, alarm.town, alarm.beats) {
+    if is_win_from(game, alarm.town, alarm.beats)
+        and barks_in(game.beats) - barks_in(alarm.beats) <= barks_left {
       is_winnable(earshot, everyone, position, game.beats.size - alarm.beats.size)
     }
   } by {
@@ -302,7 +306,9 @@ pub fn finish(start: Alarm, last_beat: Size, most_barks: Int = any_barks) -> Ala
 
   // No win is missed, and none is quicker.
   claim every game: Alarm {
-    if is_win_from(game, start.town, start.beats) and game.beats.size <= last_beat {
+    if is_win_from(game, start.town, start.beats)
+        and game.beats.size <= last_beat
+        and barks_in(game.beats) <= most_barks {
       result is some(done) and done.beats.size <= game.beats.size
     }
   }
@@ -325,7 +331,24 @@ pub fn finish(start: Alarm, last_beat: Size, most_barks: Int = any_barks) -> Ala
 
 // Like `finish`, but spends as few barks as possible, even if that takes longer.
 pub fn finish_with_fewest_barks(start: Alarm, last_beat: Size) -> Alarm? {
+  claim if result is some(done) {
+    is_win_from(done, start.town, start.beats) and done.beats.size <= last_beat
+  }
+
+  // No win is missed, and none is cheaper.
+  claim every game: Alarm {
+    if is_win_from(game, start.town, start.beats) and game.beats.size <= last_beat {
+      result is some(done) and barks_in(done.beats) <= barks_in(game.beats)
+    }
+  }
+
+  prove every game: Alarm { barks_in(game.beats) <= any_barks } by { barks_are_few(game.beats) }
   var best = try finish(start, last_beat)
-  while finish(start, last_beat, best.bark_count() - 1) is some(cheaper) { best = cheaper }
+  while finish(start, last_beat, best.bark_count() - 1) is some(cheaper) {
+    invariant is_win_from(best, start.town, start.beats) and best.beats.size <= last_beat
+
+    best = cheaper
+  }
+
   best
 }

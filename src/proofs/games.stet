@@ -21,6 +21,37 @@ spec fn pack_of(beat: Beat, n: Int) -> Pack {
   pack_of(beat, n - 1) | (if n <= max_dogs and beat.has(DogId(n - 1)) { only(n - 1) } else { 0 })
 }
 
+proof fn one_more_bit(pack: Pack, dog: DogId) {
+  require not has(pack, dog)
+  claim (pack | only(dog)).count_ones() == pack.count_ones() + 1 by bits
+}
+
+proof fn one_more_in_the_beat(beat: Beat, next: DogId) {
+  claim beat.count(barker => barker <= next)
+    == beat.count(barker => barker < next) + Int(beat.has(next))
+}
+
+proof fn masks_count_barkers(beat: Beat, n: Int) {
+  require 0 <= n <= max_dogs
+  decreases n
+  claim pack_of(beat, n).count_ones() == beat.count(barker => barker < n)
+
+  if n > 0 {
+    masks_count_barkers(beat, n - 1)
+    one_more_in_the_beat(beat, DogId(n - 1))
+    one_more_bit(pack_of(beat, n - 1), DogId(n - 1))
+  }
+}
+
+proof fn a_beat_costs_its_barkers(beats: [Beat], at: Int) {
+  require 0 <= at < beats.size
+  claim barks_in(beats[at..])
+    == pack_of(beats[at], max_dogs).count_ones() + barks_in(beats[at + 1..])
+
+  masks_count_barkers(beats[at], max_dogs)
+  prove beats[at].count(barker => barker < max_dogs) == beats[at].size
+}
+
 proof fn within_by_dogs(some_dogs: Pack, pack: Pack) {
   require every dog in 0..32 {
     if has(some_dogs, dog) { has(pack, dog) }
@@ -94,7 +125,7 @@ proof fn follows_one_beat(
   dog: DogId,
 ) {
   require describes(earshot, everyone, game.town), 0 <= at < game.beats.size
-  require keeps_up(position, game, at, dog)
+  require keeps_up(position, game, at, dog), position.barks_left >= 0
 
   spec barkers = pack_of(game.beats[at], max_dogs)
   claim keeps_up(after_beat(earshot, position, barkers), game, at + 1, dog)
@@ -117,6 +148,7 @@ proof fn follows_to_a_win(
   at: Int,
 ) {
   require describes(earshot, everyone, game.town), is_safe(game), can_follow(position, game, at)
+  require 0 <= barks_in(game.beats[at..]) <= position.barks_left
   decreases game.beats.size - at
   claim can_win(earshot, everyone, position, game.beats.size - at)
 
@@ -133,6 +165,8 @@ proof fn follows_to_a_win(
     }
 
     within_by_dogs(barkers, position.warned & position.can_bark)
+    a_beat_costs_its_barkers(game.beats, at)
+    barks_are_few(game.beats[at + 1..])
     follows_to_a_win(earshot, everyone, next, game, at + 1)
   }
 }
@@ -161,6 +195,7 @@ proof fn every_win_is_on_masks(
 ) {
   require describes(earshot, everyone, start.town), is_position_of(position, start)
   require is_win_from(game, start.town, start.beats)
+  require barks_in(game.beats) - barks_in(start.beats) <= position.barks_left
   claim is_winnable(earshot, everyone, position, game.beats.size - start.beats.size)
 
   at = start.beats.size
@@ -172,5 +207,7 @@ proof fn every_win_is_on_masks(
         + game.beats[at..].count(beat => beat.has(dog))
   }
 
+  prove barks_in(game.beats) == barks_in(game.beats[..at]) + barks_in(game.beats[at..])
+  barks_are_few(game.beats[at..])
   follows_to_a_win(earshot, everyone, position, game, at)
 }

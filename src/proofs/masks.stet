@@ -25,6 +25,8 @@ spec fn jammed_by(earshot: [Pack], barkers: Pack, n: Int) -> Pack {
 }
 
 spec fn after_beat(earshot: [Pack], position: Position, barkers: Pack) -> Position {
+  require position.barks_left >= 0
+
   n = earshot.size
   Position {
     warned: position.warned | (reached_by(earshot, barkers, n) & ~jammed_by(earshot, barkers, n)),
@@ -42,6 +44,7 @@ spec fn is_allowed(position: Position, barkers: Pack) -> Bool {
 spec fn can_win(earshot: [Pack], everyone: Pack, position: Position, beats_left: Int) -> Bool {
   decreases beats_left
 
+  if position.barks_left < 0 { return false }
   if is_within(everyone, position.warned) { return true }
   if beats_left <= 0 { return false }
   any barkers: Pack {
@@ -59,9 +62,10 @@ spec fn is_no_worse(better: Position, worse: Position) -> Bool {
   is_within(worse.warned, better.warned)
     and is_within(worse.can_bark, better.can_bark)
     and is_within(worse.can_bark_twice, better.can_bark_twice)
+    and worse.barks_left <= better.barks_left
 }
 
-// More warned dogs, more breath and more time never lose a game.
+// More warned dogs, more breath, more barks and more time never lose a game.
 proof fn more_never_hurts(
   earshot: [Pack],
   everyone: Pack,
@@ -93,6 +97,12 @@ proof fn more_never_hurts(
       )
     }
   }
+}
+
+proof fn fewer_dogs_reach_less(earshot: [Pack], some_dogs: Pack, pack: Pack, dog: Int) {
+  require is_within(some_dogs, pack)
+  claim audience(earshot, some_dogs, dog) == 0
+    or audience(earshot, some_dogs, dog) == audience(earshot, pack, dog)
 }
 
 proof fn only_barkers_reach(earshot: [Pack], barkers: Pack, n: Int, reached: Pack) {
@@ -127,6 +137,12 @@ proof fn flooding_does_as_well(
         can_win(earshot, everyone, flooded, beats_left - 1)
       }
     } by {
+      prove every dog in 0..earshot.size {
+        is_within(audience(earshot, barkers, dog), reached)
+      } by {
+        fewer_dogs_reach_less(earshot, barkers, position.warned & position.can_bark, dog)
+      }
+
       only_barkers_reach(earshot, barkers, earshot.size, reached)
       more_never_hurts(
         earshot,
@@ -317,6 +333,11 @@ proof fn only_barkers_are_left(earshot: [Pack], warned: Pack, barkers: Pack, n: 
   if n > 0 { only_barkers_are_left(earshot, warned, barkers, n - 1) }
 }
 
+proof fn fewer_dogs_bark_less(some_dogs: Pack, pack: Pack) {
+  require is_within(some_dogs, pack)
+  claim some_dogs.count_ones() <= pack.count_ones() by bits
+}
+
 proof fn a_lean_beat_is_no_worse(
   earshot: [Pack],
   everyone: Pack,
@@ -324,7 +345,7 @@ proof fn a_lean_beat_is_no_worse(
   barkers: Pack,
 ) {
   require earshot.size <= max_dogs, every listeners in earshot { is_within(listeners, everyone) }
-  require is_within(position.warned, everyone)
+  require is_within(position.warned, everyone), position.barks_left >= 0
 
   spec next = position.after(without_idlers(earshot, position.warned, barkers, earshot.size))
   claim is_no_worse(next, after_beat(earshot, position, barkers))
@@ -333,6 +354,10 @@ proof fn a_lean_beat_is_no_worse(
   idlers_are_not_missed(earshot, position.warned, barkers, earshot.size)
   only_barkers_are_left(earshot, position.warned, barkers, earshot.size)
   only_barkers_reach(earshot, barkers, earshot.size, everyone)
+  fewer_dogs_bark_less(
+    without_idlers(earshot, position.warned, barkers, earshot.size).barkers,
+    barkers,
+  )
 }
 
 proof fn some_chorus_wins(
