@@ -9,6 +9,7 @@ pub table Word | meaning: Str {
   hint         | "suggest a beat, or say how far to go back"
   answer       | "show a schedule that saves the town"
   map          | "show the town again"
+  scores       | "list the stars that each town has earned"
   new          | "play another town at this level"
   next         | "go on to the next level"
   help         | "show the rules and this list"

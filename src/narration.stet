@@ -3,6 +3,7 @@ import ./alarm { Alarm, News, Refusal, is_safe }
 import ./command { Word }
 import ./game { Game, can_be_saved }
 import ./picture { Look, draw, legend }
+import ./scorecard { Scorecard, Stars }
 import ./town { DogId, name }
 
 pub const introduction = """
@@ -21,11 +22,8 @@ const rules = """
   - A dog can bark from the beat after it's warned.
   - The number on a mound is how many barks its dog has left.
   - Par is the fewest barks that can save the town in time. Every bark counts.
-  """
-
-const victory = """
-  The hawk swoops on empty mounds. Everyone is safe!
-  Type next to go on, or new for another town like this one.
+  - A win earns 2 stars, or 3 if it makes par. Once hint or answer has helped
+    you in a town, a win there earns only 1. Each town keeps its best.
   """
 
 pub fn help() -> Text {
@@ -42,6 +40,14 @@ pub fn listed(dogs: [DogId]) -> Text {
 }
 
 fn beats(count: Int) -> Text { count.with_noun("beat", "beats") }
+
+fn stars(count: Int) -> Text { count.with_noun("star", "stars") }
+
+fn victory(earned: Stars?) -> Text {
+  var text = "The hawk swoops on empty mounds. Everyone is safe!\n"
+  if earned is some(count) { text.add("This win earns {stars(count)}.\n") }
+  "{text}Type next to go on, or new for another town like this one."
+}
 
 pub fn explain(refusal: Refusal) -> Text {
   match refusal {
@@ -67,12 +73,12 @@ fn hawk_track(game: Game) -> Text {
   "Hawk {track}   {beats(game.beats_left())} left, {warned} of {everyone.size} warned"
 }
 
-// Asks for the next beat, or says how the game ended.
-pub fn prompt(game: Game) -> Text {
+// Asks for the next beat, or says how the game ended. Only the winning beat has `earned` anything.
+pub fn prompt(game: Game, earned: Stars? = none) -> Text {
   alarm = game.alarm
   everyone = alarm.town.everyone()
   match game.outcome() {
-    :saved => victory
+    :saved => victory(earned)
     :too_late => {
       unwarned = everyone.filter(dog => not alarm.is_warned(dog))
       "The hawk lands, and {listed(unwarned)} never got the warning.\nType undo, restart or hint."
@@ -89,7 +95,7 @@ pub fn prompt(game: Game) -> Text {
 }
 
 // Shows the town after the latest beat.
-pub fn scene(game: Game, look: Look) -> Text {
+pub fn scene(game: Game, look: Look, earned: Stars? = none) -> Text {
   alarm = game.alarm
   (news, caption) = if alarm.beats.is_empty() {
     (
@@ -102,7 +108,7 @@ pub fn scene(game: Game, look: Look) -> Text {
   }
 
   barks = "Barks: {alarm.bark_count()}, par {game.puzzle.par()}"
-  "\n{draw(alarm, news, look)}\n\n{caption}\n{hawk_track(game)}\n{barks}\n{prompt(game)}"
+  "\n{draw(alarm, news, look)}\n\n{caption}\n{hawk_track(game)}\n{barks}\n{prompt(game, earned)}"
 }
 
 pub fn hint(game: Game) -> Text {
@@ -131,4 +137,10 @@ pub fn hint(game: Game) -> Text {
 pub fn answer(solution: Alarm) -> Text {
   reports = List.filled_by(solution.beats.size, at => report(at, solution.news(at)))
   "One way to save the town, from the start:\n{reports.join("\n")}"
+}
+
+pub fn scores(card: Scorecard) -> Text {
+  wins = card.wins()
+  lines = wins.map(((town, best)) => "Level {town.level}, town {town.town_number}: {stars(best)}\n")
+  "{lines.join("")}Total: {stars(wins.sum(((_, best)) => Int(best)))}"
 }

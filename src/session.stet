@@ -2,15 +2,19 @@
 import ./alarm { Beat, Refusal }
 import ./command { Command }
 import ./game { Game, GameOver }
-import ./narration { answer, explain, help, hint, prompt, scene }
+import ./narration { answer, explain, help, hint, prompt, scene, scores }
 import ./picture { Look }
 import ./puzzle { Level, generate, last_level, lesson }
+import ./scorecard { Address, Scorecard }
 
-pub type Session { level: Level, town_number: u32, game: Game, look: Look }
+pub type Session { level: Level, town_number: u32, game: Game, look: Look, card: Scorecard }
 
 pub fn Session.new(level: Level, town_number: u32, look: Look = :plain) -> Session {
-  Session { level, town_number, game: Game.new(generate(level, town_number)), look }
+  game = Game.new(generate(level, town_number))
+  Session { level, town_number, game, look, card: Scorecard.new() }
 }
+
+fn Session.address(self) -> Address { Address { level: @level, town_number: @town_number } }
 
 pub fn Session.opening(self) -> Text {
   taught = lesson(@level)
@@ -26,7 +30,19 @@ fn Session.bark(edit self, beat: Beat) -> Text {
     }
   }
 
-  scene(@game, @look)
+  if @game.outcome() is not :saved { return scene(@game, @look) }
+  earned = @card.note_win(@address(), makes_par: @game.alarm.bark_count() == @game.puzzle.par())
+  scene(@game, @look, earned)
+}
+
+fn Session.give_hint(edit self) -> Text {
+  if @game.outcome() is not :saved { @card.note_help(@address()) }
+  hint(@game)
+}
+
+fn Session.give_answer(edit self) -> Text {
+  @card.note_help(@address())
+  answer(@game.puzzle.solution)
 }
 
 fn Session.undo(edit self) -> Text {
@@ -41,7 +57,9 @@ fn Session.restart(edit self) -> Text {
 }
 
 fn Session.move_to(edit self, level: Level, town_number: u32) -> Text {
-  self = Session.new(level, town_number, @look)
+  @level = level
+  @town_number = town_number
+  @game = Game.new(generate(level, town_number))
   @opening()
 }
 
@@ -65,7 +83,7 @@ pub fn Session.respond(edit self, command: Command) -> Text {
     :word(:wait) => identical(@game.alarm.beats, after_beat(old @game, Set()))
     :word(:undo) => identical(@game.alarm.beats, was[..max(was.size - 1, 0)])
     :word(:restart | :new | :next) => @game.alarm.beats.is_empty()
-    :word(:hint | :answer | :map | :help | :quit) | :blank | :unknown =>
+    :word(:hint | :answer | :map | :scores | :help | :quit) | :blank | :unknown =>
       identical(@game.alarm.beats, was)
   }
 
@@ -92,9 +110,10 @@ pub fn Session.respond(edit self, command: Command) -> Text {
     :word(:wait) => @bark(Set())
     :word(:undo) => @undo()
     :word(:restart) => @restart()
-    :word(:hint) => hint(@game)
-    :word(:answer) => answer(@game.puzzle.solution)
+    :word(:hint) => @give_hint()
+    :word(:answer) => @give_answer()
     :word(:map) => scene(@game, @look)
+    :word(:scores) => scores(@card)
     :word(:new) => @move_to(@level, @town_number +% 1)
     :word(:next) => @next_level()
     :word(:help) => help()

@@ -6,9 +6,13 @@ import ./puzzle { Puzzle }
 import ./samples { sketch, triangle }
 import ./town { DogId, Town }
 
+fn session_in(town: Town) -> Session {
+  game = Game.new(Puzzle.of(town, 9) else panic("the town can be saved"))
+  Session { level: 1, town_number: 0, game, look: :plain, card: Scorecard.new() }
+}
+
 fn session_after(lines: [Str]) -> Session {
-  puzzle = Puzzle.of(triangle(), 9) else panic("the triangle can be saved")
-  var session = Session { level: 1, town_number: 0, game: Game.new(puzzle), look: :plain }
+  var session = session_in(triangle())
   for line in lines { _ = session.respond(parse(line)) }
   session
 }
@@ -43,8 +47,7 @@ test "a loss names those who were left out, and allows no more beats" {
 }
 
 test "a town that's out of breath with a beat to go says so, and the hint agrees" {
-  fork = Puzzle.of(sketch(["  1", " 1 1", "0 0 0"]), 9) else panic("the fork can be saved")
-  var session = Session { level: 1, town_number: 0, game: Game.new(fork), look: :plain }
+  var session = session_in(sketch(["  1", " 1 1", "0 0 0"]))
   _ = session.respond(parse("a"))
   expect session.respond(parse("b c")).ends_with("""
     1 beat left, 5 of 6 warned
@@ -171,7 +174,13 @@ test "through barks, slips, undos and restarts, every screen agrees with the mod
 
     reply = session.respond(parse(line))
     shown = session.respond(parse("map"))
-    expect (reply == shown) == (beats.size != played or line == "restart")
+    if beats.size > played and not model_after(town, beats).is_warned.has(false) {
+      stars = if beats.flat_map(beat => beat.keys()).size == par { 3 } else { 2 }
+      expect reply == shown.replace("safe!\n", "safe!\nThis win earns {stars} stars.\n")
+    } else {
+      expect (reply == shown) == (beats.size != played or line == "restart")
+    }
+
     expect_true_scene(shown, town, beats, last_beat, par)
   }
 }
@@ -272,3 +281,68 @@ test "new keeps the level, and next goes up until the last one" {
   var session = Session.new(last_level, u32.max_value())
   expect session.respond(:word(:next)).ends_with(Session.new(last_level, 0).opening())
 }
+
+// Returns what each win earned, for lines that are separated by semicolons.
+fn earnings(lines: Str) -> List<Text> {
+  var session = session_in(triangle())
+  replies = lines.split(';').list().map(line => session.respond(parse(line)))
+  replies.filter_map(reply => {
+    (_, rest) = reply.cut_text("Everyone is safe!\nThis win earns ")
+    rest.map(text => "{text.cut('\n').0}")
+  })
+}
+
+test "a win earns 3 stars at par and 2 over it, and only the winning beat says so" {
+  expect earnings("a; b; c") == ["3 stars."]
+  expect earnings("a; bc; b; map; ; wait; hint; scores; undo; undo; c; b")
+    == ["2 stars.", "3 stars."]
+  expect earnings("a; b; b; c") == []
+}
+
+test "a win earns 1 star after any help, which undo and restart don't take back" {
+  lines = each(
+    "hint; a; b; c",
+    "answer; a; bc; b",
+    "a; b; hint; undo; b; c",
+    "wait; hint; restart; a; b; c",
+    "wait; wait; wait; hint; restart; a; b; c",
+  )
+  expect earnings(lines) == ["1 star."]
+}
+
+test "once the game is won, the answer is help and a hint isn't" {
+  expect earnings("a; b; c; answer; undo; c") == ["3 stars.", "1 star."]
+  expect earnings("a; b; c; hint; undo; c") == ["3 stars.", "3 stars."]
+}
+
+test "each town keeps its best" {
+  expect answer_to(["help", "scores"]) == "Total: 0 stars"
+  expect answer_to(["hint", "a", "b", "c", "scores"]) == "Level 1, town 0: 1 star\nTotal: 1 star"
+  expect answer_to(["a", "bc", "b", "restart", "a", "b", "c", "answer", "undo", "c", "scores"])
+    == "Level 1, town 0: 3 stars\nTotal: 3 stars"
+}
+
+test "stars stay when I move on, and help doesn't follow me" {
+  (line, town) = each(("new", "Level 1, town 1"), ("next", "Level 2, town 0"))
+  var session = session_after(["hint", "a", "b", "c", line])
+  for beat in copy session.game.puzzle.solution.beats { _ = session.respond(:bark(beat)) }
+  expect session.respond(parse("scores"))
+    == "Level 1, town 0: 1 star\n{town}: 3 stars\nTotal: 4 stars"
+}
+
+test "scores are listed by level and then number" {
+  var card = Scorecard.new()
+  for (level, number) in [(2, 1), (1, 10), (5, 0), (1, 9)] {
+    _ = card.note_win(Address { level: Level(level), town_number: u32(number) }, level == 1)
+  }
+
+  expect scores(card) == """
+    Level 1, town 9: 3 stars
+    Level 1, town 10: 3 stars
+    Level 2, town 1: 2 stars
+    Level 5, town 0: 2 stars
+    Total: 10 stars
+    """
+}
+
+expect answer_to(["help"]).contains(each("\n  scores ", "Par is the fewest", "2 stars, or 3"))
