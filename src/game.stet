@@ -47,6 +47,16 @@ pub fn Game.bark(edit self, beat: Beat) {
   @alarm.bark(beat)
 }
 
+// Plays the beats from the start. Returns none if the rules don't allow them all.
+pub fn Game.replay(puzzle: Puzzle, beats: [Beat]) -> Game? {
+  var game = Game.new(puzzle)
+  for beat in beats {
+    game.bark(beat) catch _ { return none }
+  }
+
+  game
+}
+
 // Takes back all but the first beats.
 pub fn Game.go_back(edit self, beats_kept: Size) {
   require beats_kept <= @alarm.beats.size

@@ -1,4 +1,5 @@
 // What I've earned, and where I've had help. Neither is ever taken back.
+import json { Json }
 import ./puzzle { Level }
 
 // Towns at different levels have nothing in common, even if they share a number.
@@ -14,6 +15,8 @@ pub type Scorecard { pub readonly best: Map<Address, Stars>, pub readonly helped
         and (@helped.has(town) or not (old @helped).has(town))
     }
   }
+
+pub Scorecard is Json
 
 // This is 0 for a town that I haven't won.
 pub spec fn stars_in(card: Scorecard, town: Address) -> Int {

@@ -1,4 +1,5 @@
 // One sitting at the game. It takes a command and returns what to print, and uses no ports.
+import json { Json }
 import ./alarm { Beat, Refusal }
 import ./command { Command }
 import ./game { Game, GameOver }
@@ -15,6 +16,22 @@ pub fn Session.new(level: Level, town_number: u32, look: Look = :plain) -> Sessi
 }
 
 fn Session.address(self) -> Address { Address { level: @level, town_number: @town_number } }
+
+// All that outlasts a sitting. The town itself is made again from its address.
+pub data Save { place: Address, beats: List<Beat>, card: Scorecard }
+
+pub Save is Json { is_saved = true }
+
+pub fn Session.save(self) -> Save {
+  Save { place: @address(), beats: @game.alarm.beats, card: @card }
+}
+
+// Returns none if the save holds beats that the rules don't allow.
+pub fn Session.resume(save: Save, look: Look = :plain) -> Session? {
+  Address { level, town_number } = save.place
+  game = try Game.replay(generate(level, town_number), save.beats)
+  Session { level, town_number, game, look, card: save.card }
+}
 
 pub fn Session.opening(self) -> Text {
   taught = lesson(@level)

@@ -346,3 +346,44 @@ test "scores are listed by level and then number" {
 }
 
 expect answer_to(["help"]).contains(each("\n  scores ", "Par is the fewest", "2 stars, or 3"))
+
+test "a sitting that's resumed from its save before every line goes just as an unbroken one does" (
+  seed: u32,
+) {
+  var rng = random.new(seed), unbroken = Session.new(1, seed), resumed = copy unbroken
+  for _ in 0..30 {
+    line = match rng.below(12) {
+      0 => rng.choice<Str>(["hint", "answer", "new", "restart"]) else panic("there's a choice")
+      1 => rng.choice<Str>(["wait", "scores", "map"]) else panic("there's a choice")
+      2 | 3 => "undo"
+      else => ""
+    }
+
+    plan = unbroken.game.plan()
+    command: Command = if line.is_empty() and plan.win.beats.get(plan.beats_kept) is some(beat) {
+      :bark(beat)
+    } else {
+      parse(line)
+    }
+
+    save = json.decode_saved<Save>(json.encode(resumed.save()))
+    resumed = Session.resume(save) else panic("a game's own save is allowed")
+    expect resumed.respond(command) == unbroken.respond(command)
+  }
+
+  expect resumed.save() == unbroken.save()
+}
+
+test "a save whose beats break a rule isn't resumed" {
+  (lines, is_allowed) = each(
+    ("d c g", true),
+    ("wait wait wait", true),
+    ("c", false),                    // C hasn't been warned.
+    ("d d", false),                  // D is out of breath.
+    ("z", false),                    // There's no such dog.
+    ("d c g wait", false),           // The game is won.
+    ("wait wait wait wait", false),  // The hawk has landed.
+  )
+  beats = lines.words().map(line => if parse(line) is :bark(beat) { beat } else { Set() })
+  expect (Session.resume(Save { ..Session.new(1, 10).save(), beats }) is not none) == is_allowed
+}
