@@ -1,4 +1,4 @@
-// bark [--level N] [--town N]
+// bark [--level N] [--town N] [--save FILE]
 //
 // Passes each line of standard input to the session, and prints its answer.
 import cli
@@ -8,18 +8,23 @@ import ./command { parse }
 import ./narration { introduction }
 import ./picture { Look }
 import ./puzzle { Level }
-import ./session { Session }
+import ./save_file { SaveError, SaveFile }
+import ./scorecard { Address }
+import ./session { Save, Session }
 
 // Towns that are chosen at random have numbers up to this, so that they're easy to pass on.
 const random_towns = 99_999
 
 // One Bark at a Time: warn a prairie dog town before the hawk lands.
 data Options {
-  level: Level = 1,  // start at this level
-  town: u32?,        // play the town with this number, and not a random one
+  level: Level?,    // start at this level (1 by default)
+  town: u32?,       // play the town with this number, and not a random one
+  save: cli.File?,  // keep stars, help and the game so far in this file, and resume from it
 }
 
-Options is cli.Cli { level as "-l --level N", town as "-t --town N" }
+Options is cli.Cli {
+  level as "-l --level N", town as "-t --town N", save as "--save FILE"
+}
 
 fn look() -> Look {
   is_unwanted = (Env.get("NO_COLOR") is some(value) and not value.is_empty())
@@ -27,21 +32,51 @@ fn look() -> Look {
   if Terminal.is_terminal(:output) and not is_unwanted { :colored } else { :plain }
 }
 
-fn play(edit session: Session) {
-  Console.print(introduction)
-  Console.print(session.opening())
+fn start(options: Options, saved: Save?) -> Session {
+  level: Level = options.level else 1
+  town_number = options.town else u32(1 + Random.below(random_towns))
+  save = saved else return Session.new(level, town_number, look())
+  var session = Session.resume(save, look()) else fail SaveError.illegal_beats
+  has_choice = options.level is not none or options.town is not none
+  if has_choice and save.place != (Address { level, town_number }) {
+    _ = session.move_to(level, town_number)
+  }
+
+  session
+}
+
+// Saves the session, and then prints. The text is flushed so that the save is never more than one
+// reply ahead of the screen. Returns false if it was lost, and then play has to stop.
+fn show(text: Str, session: Session, edit file: SaveFile?) -> Bool {
+  if edit file is some(kept) { kept.keep(session.save()) }
+  Console.print(text)
+  file is none or Stdout.flush() is :done
+}
+
+fn play(options: Options) {
+  var file: SaveFile? = none, saved: Save? = none
+  if options.save is some(name) { (file, saved) = SaveFile.open(name.path()) }
+  var session = start(options, saved)
+  if not show("{introduction}\n{session.opening()}", session, edit file) { return }
   var input = io.stdin()
   while input.read_line() is some(line) {
     command = parse(line.utf8_lossy())
-    Console.print(session.respond(command))
-    if command is :word(:quit) { return }
+    reply = session.respond(command)
+    if not show(reply, session, edit file) or command is :word(:quit) { return }
   }
 }
 
 fn main() -> u8 {
   options = cli.read<Options>("bark") catch e { return cli.report(e) }
-  town_number = options.town else u32(1 + Random.below(random_towns))
-  var session = Session.new(options.level, town_number, look())
-  play(edit session) catch e { return io.report(2, "bark: {e}") }
+  play(options) catch e {
+    return match e {
+      io.Error(reason) => io.report(2, "bark: {reason}")
+      SaveError(reason) => {
+        name = options.save else panic("only a save file fails this way")
+        io.report(2, "bark: {name} {reason}")
+      }
+    }
+  }
+
   0
 }

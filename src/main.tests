@@ -1,5 +1,7 @@
 // These tests run the real main on a simulated machine.
-import server/scenarios { becomes_true, run_command, start_command }
+import server/scenarios {
+  CommandResult, becomes_true, read_file, run_command, set_disk_fault, start_command, write_file,
+}
 import ./puzzle { generate, last_level }
 import ./town { name }
 
@@ -82,5 +84,125 @@ test "a terminal gets no color if NO_COLOR has a value, or if it's dumb" with sc
     maps = game.terminal_output().split_text("Hawk ").list()
     expect maps.size == 8
     expect maps[..7].all(text => text.contains("\u{1b}") == has_color)
+  })
+}
+
+// Par in this town is d, c, g.
+const town_10 = "--level 1 --town 10 --save game"
+
+fn saved_text() -> Text { read_file("game") else panic("there's a save") }
+
+test "a new save starts play as usual, and it resumes at what map would show" with scenarios {
+  lines = each("", "d\nc h\n", "d\nc\ng\n", "wait\nwait\nwait\n")
+  options = each("", "--town 10", "--level 1 --town 10")
+  with_game(() => {
+    unsaved = run_command("--town 10", input: lines)
+    expect run_command(town_10, input: lines) == unsaved
+
+    heading = unsaved.stdout.cut_text("\n\n    ").0
+    map = run_command("--town 10", input: "{lines}map\n").stdout.trim_prefix(unsaved.stdout)
+    expect run_command("{options} --save game") == CommandResult { stdout: "{heading}\n{map}" }
+  })
+}
+
+test "options that come to another town start it afresh, and it becomes my place" with scenarios {
+  options = each("--level 2 --town 9", "--level 1 --town 10", "--town 10", "--level 2")
+  with_game(() => {
+    _ = run_command("--level 2 --town 10 --save game", input: "l\n")
+    opening = run_command("{options} --save game").stdout
+    expect opening.contains("Barks: 0,") and not opening.contains("Second Wind (town 10)")
+    expect run_command("--save game").stdout == opening
+  })
+}
+
+test "stars and help last for the sitting, and with a save for later ones too" with scenarios {
+  (option, star_count) = each(("", "3 stars"), ("--save game", "1 star"))
+  with_game(() => {
+    sitting = run_command("--town 9 {option}", input: "h\ne\nd f\nnew\nhint\n")
+    expect sitting.stdout.contains("This win earns 3 stars.")
+    expect run_command("--town 11 {option}", input: "scores\n").stdout
+        .contains("Level 1, town 9: 3 stars")
+      == (option != "")
+    expect run_command("--town 10 {option}", input: "d\nc\ng\n").stdout
+      .contains("This win earns {star_count}.")
+  })
+}
+
+fn refusal(reason: Str) -> CommandResult {
+  CommandResult { exit_code: 2, stderr: "bark: game {reason}\n" }
+}
+
+test "a save that's cut short anywhere, or has more after it, is refused" with scenarios {
+  with_game(() => {
+    _ = run_command(town_10, input: "hint\nd\nc\ng\n")
+    whole = saved_text()
+    for damaged in List.filled_by(whole.size, size => "{whole[..size]}") + ["{whole}{whole}"] {
+      write_file("game", damaged)
+      expect run_command(town_10, input: "d\n") == refusal("isn't a whole save")
+      expect saved_text() == damaged
+    }
+  })
+}
+
+test "a save that no game could have written is refused, whichever town I ask for" with scenarios {
+  (good, bad, reason) = each(
+    ("[[3],[2],[6]]", "[[2],[3],[6]]", "holds beats that the rules don't allow"),
+    ("[[3],[2],[6]]", "[[3],[2],[6],[]]", "holds beats that the rules don't allow"),
+    ("[[3],[2],[6]]", "[[3,3],[2],[6]]", "isn't a whole save"),
+    ("[[3],[2],[6]]", "[[26]]", "isn't a whole save"),
+    (`"beats":[[3],[2],[6]],`, "", "isn't a whole save"),
+    (`,"helped":[]`, "", "isn't a whole save"),
+    (`"level":1`, `"level":6`, "isn't a whole save"),
+    ("},3]", "},4]", "isn't a whole save"),
+  )
+  options = each("--save game", "--town 9 --save game")
+  with_game(() => {
+    _ = run_command(town_10, input: "d\nc\ng\n")
+    damaged = saved_text().replace(good, bad)
+    write_file("game", damaged)
+    expect run_command(options) == refusal(reason)
+    expect saved_text() == damaged
+  })
+}
+
+test "a save that's in use is refused until that game ends, and other saves aren't" with scenarios {
+  with_game(() => {
+    first = start_command(town_10)
+    first.type_text("d\n")
+    expect becomes_true(1s, () => first.stdout().contains("Barks: 1,"))
+    before = saved_text()
+    expect run_command("--town 9 --save game") == refusal("is in use by another game")
+    expect saved_text() == before
+    expect run_command("--save other").exit_code == 0
+
+    first.signal(:kill)
+    expect first.wait_for_exit(1s) is not none
+    expect run_command("--save game").stdout.contains("Barks: 1,")
+  })
+}
+
+test "a save that can't be written stops the game before the introduction" with scenarios {
+  is_new = each(true, false)
+  with_game(() => {
+    if not is_new { _ = run_command(town_10, input: "d\n") }
+    before = read_file("game")
+    set_disk_fault(:full)
+    run = run_command(town_10)
+    expect run.exit_code == 2 and run.stdout == "" and run.stderr.contains("game can't be written")
+    expect read_file("game") == before
+  })
+}
+
+test "if the disk fills up later, no reply is printed that the save lacks" with scenarios {
+  line = each("c", "hint", "answer", "undo", "new")
+  with_game(() => {
+    game = start_command(town_10)
+    game.type_text("d\n")
+    expect becomes_true(1s, () => game.stdout().contains("Barks: 1,"))
+    (shown, before) = (game.stdout(), saved_text())
+    set_disk_fault(:full)
+    game.type_text("{line}\n")
+    expect game.wait_for_exit(1s) == 2 and game.stderr().contains("game can't be written")
+    expect game.stdout() == shown and saved_text() == before
   })
 }

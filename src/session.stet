@@ -73,7 +73,7 @@ fn Session.restart(edit self) -> Text {
   scene(@game, @look)
 }
 
-fn Session.move_to(edit self, level: Level, town_number: u32) -> Text {
+pub fn Session.move_to(edit self, level: Level, town_number: u32) -> Text {
   @level = level
   @town_number = town_number
   @game = Game.new(generate(level, town_number))
