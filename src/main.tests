@@ -206,3 +206,171 @@ test "if the disk fills up later, no reply is printed that the save lacks" with 
     expect game.stdout() == shown and saved_text() == before
   })
 }
+
+const telling: [Str] = ["Level ", "Beat ", "Barks: ", "This win ", "Total: ", "Try ", "The town "]
+
+// Types the lines, which semicolons separate, and returns those that tell how the sitting went.
+fn gist(options: Str, lines: Str) -> Text {
+  run = run_command(options, input: lines.replace("; ", "\n"))
+  expect run.exit_code == 0 and run.stderr == ""
+  run.stdout.lines().filter(line => telling.any(start => line.starts_with(start))).join("\n")
+}
+
+test "barks that are taken back don't count against par" with scenarios {
+  with_game(() => {
+    expect gist("--level 1 --town 10", "scores; d; c h; undo; c; g; map; scores; quit") == """
+      Level 1 of 5: Take Turns (town 10)
+      Barks: 0, par 3
+      Total: 0 stars
+      Beat 1: D barks, warning B, C, E, H and I.
+      Barks: 1, par 3
+      Beat 2: C and H bark, warning A and G.
+      Barks: 3, par 3
+      Beat 1: D barks, warning B, C, E, H and I.
+      Barks: 1, par 3
+      Beat 2: C barks, warning A and G.
+      Barks: 2, par 3
+      Beat 3: G barks, warning F.
+      Barks: 3, par 3
+      This win earns 3 stars.
+      Beat 3: G barks, warning F.
+      Barks: 3, par 3
+      Level 1, town 10: 3 stars
+      Total: 3 stars
+      """
+  })
+}
+
+test "a town keeps its best, through a hint, a restart and the answer" with scenarios {
+  with_game(() => {
+    expect gist("--level 1 --town 19", "h; d i; e; hint; restart; h; d; e; answer; undo; e; scores")
+      == """
+        Level 1 of 5: Take Turns (town 19)
+        Barks: 0, par 3
+        Beat 1: H barks, warning D, G and I.
+        Barks: 1, par 3
+        Beat 2: D and I bark, warning A, C, E and F.
+        Barks: 3, par 3
+        Beat 3: E barks, warning B.
+        Barks: 4, par 3
+        This win earns 2 stars.
+        Barks: 0, par 3
+        Beat 1: H barks, warning D, G and I.
+        Barks: 1, par 3
+        Beat 2: D barks, warning A, C and E.
+        Barks: 2, par 3
+        Beat 3: E barks, warning B and F.
+        Barks: 3, par 3
+        This win earns 3 stars.
+        Beat 1: H barks, warning D, G and I.
+        Beat 2: D barks, warning A, C and E.
+        Beat 3: E barks, warning B and F.
+        Beat 2: D barks, warning A, C and E.
+        Barks: 2, par 3
+        Beat 3: E barks, warning B and F.
+        Barks: 3, par 3
+        This win earns 1 star.
+        Level 1, town 19: 3 stars
+        Total: 3 stars
+        """
+  })
+}
+
+test "a win at par after a hint earns 1 star" with scenarios {
+  with_game(() => {
+    expect gist("--level 3 --town 86", "e; hint; i; j; g o; h p; scores") == """
+      Level 3 of 5: The Long Way Round (town 86)
+      Barks: 0, par 7
+      Beat 1: E barks, warning A, B, F and I.
+      Barks: 1, par 7
+      Try having I bark.
+      Beat 2: I barks, warning J, M and N.
+      Barks: 2, par 7
+      Beat 3: J barks, warning G, K and O.
+      Barks: 3, par 7
+      Beat 4: G and O bark, warning C, H and P.
+      Barks: 5, par 7
+      Beat 5: H and P bark, warning D, L and Q.
+      Barks: 7, par 7
+      This win earns 1 star.
+      Level 3, town 86: 1 star
+      Total: 1 star
+      """
+  })
+}
+
+test "four sittings share a save" with scenarios {
+  with_game(() => {
+    expect gist("--level 1 --town 10 --save game.save", "wait; hint; restart; d; c") == """
+      Level 1 of 5: Take Turns (town 10)
+      Barks: 0, par 3
+      Beat 1: The town is silent.
+      Barks: 0, par 3
+      The town can't be saved from here. Undo 1 beat, and it can.
+      Barks: 0, par 3
+      Beat 1: D barks, warning B, C, E, H and I.
+      Barks: 1, par 3
+      Beat 2: C barks, warning A and G.
+      Barks: 2, par 3
+      """
+
+    expect gist("--save game.save", "undo; c; g; scores; next; quit") == """
+      Level 1 of 5: Take Turns (town 10)
+      Beat 2: C barks, warning A and G.
+      Barks: 2, par 3
+      Beat 1: D barks, warning B, C, E, H and I.
+      Barks: 1, par 3
+      Beat 2: C barks, warning A and G.
+      Barks: 2, par 3
+      Beat 3: G barks, warning F.
+      Barks: 3, par 3
+      This win earns 1 star.
+      Level 1, town 10: 1 star
+      Total: 1 star
+      Level 2 of 5: Second Wind (town 10)
+      Barks: 0, par 9
+      """
+
+    expect gist("--level 1 --town 9 --save game.save", "h; e; d f; scores") == """
+      Level 1 of 5: Take Turns (town 9)
+      Barks: 0, par 4
+      Beat 1: H barks, warning E.
+      Barks: 1, par 4
+      Beat 2: E barks, warning B, D and F.
+      Barks: 2, par 4
+      Beat 3: D and F bark, warning A, C, G and I.
+      Barks: 4, par 4
+      This win earns 3 stars.
+      Level 1, town 9: 3 stars
+      Level 1, town 10: 1 star
+      Total: 4 stars
+      """
+
+    expect gist("--level 1 --town 9 --save game.save", "new; d; c; g; scores") == """
+      Level 1 of 5: Take Turns (town 9)
+      Beat 3: D and F bark, warning A, C, G and I.
+      Barks: 4, par 4
+      Level 1 of 5: Take Turns (town 10)
+      Barks: 0, par 3
+      Beat 1: D barks, warning B, C, E, H and I.
+      Barks: 1, par 3
+      Beat 2: C barks, warning A and G.
+      Barks: 2, par 3
+      Beat 3: G barks, warning F.
+      Barks: 3, par 3
+      This win earns 1 star.
+      Level 1, town 9: 3 stars
+      Level 1, town 10: 1 star
+      Total: 4 stars
+      """
+  })
+}
+
+test "a file that isn't a save is left alone, with no lock beside it" with scenarios {
+  with_game(() => {
+    write_file("shopping.txt", "eggs\nmilk\n")
+    expect run_command("--level 1 --town 10 --save shopping.txt", input: "d\n")
+      == CommandResult { exit_code: 2, stderr: "bark: shopping.txt isn't a whole save\n" }
+    expect read_file("shopping.txt") == "eggs\nmilk\n" and read_file("shopping.txt.lock") is none
+  })
+}
