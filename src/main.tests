@@ -1,4 +1,5 @@
 // These tests run the real main on a simulated machine.
+import tasks
 import server/scenarios {
   CommandResult, becomes_true, read_file, run_command, set_disk_fault, start_command, write_file,
 }
@@ -372,5 +373,44 @@ test "a file that isn't a save is left alone, with no lock beside it" with scena
     expect run_command("--level 1 --town 10 --save shopping.txt", input: "d\n")
       == CommandResult { exit_code: 2, stderr: "bark: shopping.txt isn't a whole save\n" }
     expect read_file("shopping.txt") == "eggs\nmilk\n" and read_file("shopping.txt.lock") is none
+  })
+}
+
+// Each line changes the save, and each reply has one line that begins with one of `reply_marks`.
+const eventful: [Str] = ["d", "c", "g", "new", "hint"]
+const reply_marks: [Str] = ["Barks: ", "Try "]
+
+test "whatever stops the game, its save has the last reply shown or the next one" with scenarios {
+  set_time_limit(120s)
+  with_game(() => {
+    // This is what the file holds before each reply, the opening included, and after the last.
+    var saves: List<Text?> = [none]
+    for count in 0..=eventful.size {
+      name = "after_{count}"
+      _ = run_command("--town 10 --save {name}", input: eventful[..count].join("\n"))
+      saves.push(read_file(name))
+    }
+
+    run = simulate(() => run_command(town_10, input: eventful.join("\n")))
+    shown = run.stdout.lines().count(line => reply_marks.any(mark => line.starts_with(mark)))
+    expect saves[shown..].first_items(2).has(read_file("game"))
+    expect run_command("--save game").exit_code == 0
+  })
+}
+
+test "of games that start at once, each keeps its stars or is refused" with scenarios {
+  set_time_limit(120s)
+  wins: [(Str, Str)] = [("9", "h\ne\nd f"), ("10", "d\nc\ng"), ("19", "h\nd\ne")]
+  with_game(() => {
+    runs = simulate(only: [], () => tasks.map(wins, ((town, lines)) => {
+      run_command("--town {town} --save game", input: lines)
+    }))
+
+    scores = run_command("--save game", input: "scores").stdout
+    expect runs.any(run => run.exit_code == 0)
+    for at, run in runs {
+      expect run.exit_code == 0 or run == refusal("is in use by another game")
+      expect scores.contains("town {wins[at].0}: 3 stars") == (run.exit_code == 0)
+    }
   })
 }
