@@ -49,8 +49,29 @@ pub fn Game.bark(edit self, beat: Beat) {
 
 // Plays the beats from the start. Returns none if the rules don't allow them all.
 pub fn Game.replay(puzzle: Puzzle, beats: [Beat]) -> Game? {
+  claim if result is some(game) {
+    identical(game.puzzle, puzzle) and identical(game.alarm.beats, beats)
+  }
+
+  // No game that could have been played is refused.
+  claim every played: Game {
+    if identical(played.puzzle, puzzle) and identical(played.alarm.beats, beats) {
+      result is not none
+    }
+  }
+
   var game = Game.new(puzzle)
-  for beat in beats {
+  for at, beat in beats {
+    invariant identical(game.puzzle, puzzle) and identical(game.alarm.beats, beats[..at])
+
+    prove every played: Game {
+      if identical(played.puzzle, puzzle) and identical(played.alarm.beats, beats) {
+        game.outcome() is :playing and every dog in beat { game.alarm.refusal(dog) is none }
+      }
+    } by {
+      each_beat_was_allowed(played, game)
+    }
+
     game.bark(beat) catch _ { return none }
   }
 
@@ -127,4 +148,17 @@ pub proof fn a_plan_never_leads_to_a_loss(game: Game, next: Game) {
       every dog in win.beats[played] { game.alarm.refusal(dog) is none }
     }
   }
+}
+
+// No beat follows a win, since a win that early would have left a beat to spare.
+proof fn each_beat_was_allowed(played: Game, earlier: Game) {
+  spec at = earlier.alarm.beats.size
+
+  require identical(played.puzzle, earlier.puzzle), at < played.alarm.beats.size
+  require identical(earlier.alarm.beats, played.alarm.beats[..at])
+
+  claim earlier.outcome() is :playing
+  claim every dog in played.alarm.beats[at] { earlier.alarm.refusal(dog) is none }
+
+  prove not is_win_from(earlier.alarm, earlier.puzzle.solution.town, [])
 }

@@ -1,12 +1,12 @@
 // One sitting at the game. It takes a command and returns what to print, and uses no ports.
 import json { Json }
-import ./alarm { Beat, Refusal }
+import ./alarm { Beat, Refusal, barks_in, is_safe }
 import ./command { Command }
 import ./game { Game, GameOver }
 import ./narration { answer, explain, help, hint, prompt, scene, scores }
 import ./picture { Look }
 import ./puzzle { Level, generate, last_level, lesson }
-import ./scorecard { Address, Scorecard }
+import ./scorecard { Address, Scorecard, Stars, stars_in }
 
 pub type Session { level: Level, town_number: u32, game: Game, look: Look, card: Scorecard }
 
@@ -28,6 +28,19 @@ pub fn Session.save(self) -> Save {
 
 // Returns none if the save holds beats that the rules don't allow.
 pub fn Session.resume(save: Save, look: Look = :plain) -> Session? {
+  claim if result is some(session) {
+    identical(session.save(), save)
+      and identical(session.game.puzzle, generate(save.place.level, save.place.town_number))
+  }
+
+  // The save of any game in that town is accepted.
+  claim every played: Game {
+    if identical(played.puzzle, generate(save.place.level, save.place.town_number))
+        and identical(played.alarm.beats, save.beats) {
+      result is not none
+    }
+  }
+
   Address { level, town_number } = save.place
   game = try Game.replay(generate(level, town_number), save.beats)
   Session { level, town_number, game, look, card: save.card }
@@ -74,6 +87,8 @@ fn Session.restart(edit self) -> Text {
 }
 
 pub fn Session.move_to(edit self, level: Level, town_number: u32) -> Text {
+  claim identical(@card, old @card)
+
   @level = level
   @town_number = town_number
   @game = Game.new(generate(level, town_number))
@@ -90,6 +105,13 @@ fn Session.next_level(edit self) -> Text {
 spec fn after_beat(game: Game, beat: Beat) -> [Beat] {
   is_allowed = game.outcome() is :playing and every dog in beat { game.alarm.refusal(dog) is none }
   if is_allowed { game.alarm.beats + [beat] } else { game.alarm.beats }
+}
+
+// What a game earns if its latest beat won it.
+spec fn stars_for(game: Game, has_had_help: Bool) -> Int {
+  if not is_safe(game.alarm) { return 0 }
+  if has_had_help { return 1 }
+  if barks_in(game.alarm.beats) == barks_in(game.puzzle.solution.beats) { 3 } else { 2 }
 }
 
 pub fn Session.respond(edit self, command: Command) -> Text {
@@ -121,6 +143,30 @@ pub fn Session.respond(edit self, command: Command) -> Text {
 
   // The hint that I'm shown is the proved one, for the game that I'm playing.
   claim if command is :word(:hint) { result == hint(old @game) }
+
+  // Help is noted just when it's given, and only in this town.
+  spec here = (old self).address()
+  spec is_help =
+    command is :word(:answer) or (command is :word(:hint) and not is_safe(old @game.alarm))
+  claim every town: Address {
+    @card.helped.has(town) == ((old @card).helped.has(town) or (town == here and is_help))
+  }
+
+  // Only a winning beat earns stars, and each town keeps its best.
+  spec has_had_help = (old @card).helped.has(here)
+  claim every town: Address {
+    is_new_beat = town == here and @game.alarm.beats.size > was.size
+    earned = if is_new_beat { stars_for(@game, has_had_help) } else { 0 }
+    stars_in(@card, town) == max(stars_in(old @card, town), earned)
+  }
+
+  // The reply to a beat is given the same stars, or none if it didn't win.
+  claim if @game.alarm.beats.size > was.size {
+    result == scene(@game, @look, Stars.of(stars_for(@game, has_had_help)))
+  }
+
+  // The harm: whatever I type, a town where I've had help gains no second star.
+  claim every town in @card.helped { stars_in(@card, town) <= max(stars_in(old @card, town), 1) }
 
   match command {
     :bark(beat) => @bark(beat)
