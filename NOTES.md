@@ -56,6 +56,8 @@
   resumes there, even in a game that's over, unless the options come to another town.
 - A save is refused, and left untouched, if it can't be read, isn't whole, holds beats that the
   rules don't allow, or is in use by another game. That goes even if I ask for another town.
+- A symbolic link to a save counts as that save, and stays a link.
+- With a save, output that can't be written ends the game at once, so the save doesn't run ahead.
 - A save that can't be written ends the game before the reply, or before the introduction, and the
   last good save is kept.
 - Quitting or the end of input exits with 0, whether or not the town was saved. A wrong option,

@@ -8,6 +8,7 @@ the quickest schedule would have finished.
     stet build                      # writes tmp/main
     tmp/main                        # a random town at level 1
     tmp/main --level 1 --town 2     # the same level and number always give the same town
+    tmp/main --save game.save       # keeps stars and my place, and resumes from there
 
 Type the letters of the dogs that bark. In town 2, typing `e`, `b c h` and then `d f` goes wrong:
 
@@ -29,10 +30,17 @@ Type the letters of the dogs that bark. In town 2, typing `e`, `b c h` and then 
 A line joins dogs that hear each other, `^^` is a ridge, and a digit counts a dog's barks left.
 `[A2]` is warned, `(a2)` isn't, `!A2!` has just been, and `>a2<` is where calls collided.
 
-The other commands are `wait`, `undo`, `restart`, `hint`, `answer`, `map`, `new`, `next`, `help` and
-`quit`. There are five levels, from 9 dogs to 26, and each needs a different trick. Towns are made
-on the spot, which at level 5 can take a few seconds. On a terminal the map is in color, unless
-NO_COLOR is set.
+The other commands are `wait`, `undo`, `restart`, `hint`, `answer`, `map`, `scores`, `new`, `next`,
+`help` and `quit`. There are five levels, from 9 dogs to 26, and each needs a different trick. Towns
+are made on the spot, which at level 5 can take a few seconds. On a terminal the map is in color,
+unless NO_COLOR is set.
+
+Par is the fewest barks that save the town in time. A win earns 2 stars, or 3 if it makes par, but
+only 1 once `hint` or `answer` has helped in that town. `scores` lists each town's best.
+
+`--save FILE` keeps stars, help and the game so far, as JSON. Play resumes from it, unless `--level`
+and `--town` come to another town. An empty FILE.lock beside it lets in one game at a time. It stays
+there afterward, and can be deleted when no game is running.
 
 ## How sure is it?
 **Proved,** for any town and any way of playing:
@@ -45,12 +53,19 @@ NO_COLOR is set.
 - The collisions found for a beat are at exactly the unwarned dogs that heard two barks or more.
 - The game counts as won exactly when everyone is warned. Otherwise the hawk lands after as many
   beats as the town's solution has, and no beat can follow. No schedule saves the town sooner.
+- Par can be made, since the town's solution makes it, and no schedule saves the town in time with
+  fewer barks.
 - `undo` takes back just the last beat, and `restart` all of them, in the same town. `new` and
-  `next` start afresh with the next number or level. Asking for a hint, the answer, the map or help
-  leaves the game as it was.
+  `next` start afresh with the next number or level. Asking for a hint, the answer, the map, the
+  scores or help leaves the game as it was.
 - If the game isn't won yet but still can be, a hint suggests a beat that will be accepted, and
-  after which it still can be. If no way of playing on would win, the hint says so, and gives the
-  fewest beats to undo.
+  which begins a win with the fewest barks still possible. If no way of playing on would win, the
+  hint says so, and gives the fewest beats to undo.
+- Help is noted for `answer`, and for `hint` in a game that isn't won, in that town alone. Only a
+  winning beat earns stars: 1 after help, and otherwise 3 at par and 2 over it. Each town keeps its
+  best, and no command takes back a star or help.
+- Resuming restores the save's town, beats, stars and help. It refuses beats that no game in that
+  town could have, and accepts all others. Writing the file and reading it back are only tested.
 
 The proofs begin once a typed line has been read as a command, and stop before the dogs are written
 out or drawn. They're about calls that return, so they don't rule out a crash or an endless wait.
@@ -67,13 +82,19 @@ schedule that does.
   above.
 - The map and the lines under it, which are read back and compared with a model of the rules.
 - How a hint or the answer names its dogs. The tests type the lists back in as they're printed,
-  and have to win.
-- Reading commands and options, color, exit codes and all other text.
+  and have to win at par.
+- That the save is written before each reply, and that after a kill, a power cut or a failing disk
+  it holds the last reply shown or the next. Those are simulated, and the built game is also killed
+  for real. So that help counts in a later sitting is only tested.
+- That a damaged save, or one that's in use, is refused and left alone, and which options resume.
+  The file has no checksum, so an edit that leaves a valid save isn't noticed.
+- Reading commands and options, the list of scores, color, exit codes and all other text.
 
 ## The code
 In src/, `town` has the land, `alarm` the rules and `game` the deadline. `solver` searches,
 `landscape` and `puzzle` make towns, and `command`, `session`, `picture` and `narration` talk to the
-player. Only `main` reads or prints.
+player. `scorecard` keeps stars and help. Only `main` reads input or prints, and only `save_file`
+touches the save. saved/ records the save's layout, so that later versions still open it.
 
 src/proofs/ shows that the search misses nothing. The tests' own model of the rules is in
 src/model.tests, and has to stay apart from the code that it checks.
