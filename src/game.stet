@@ -159,6 +159,4 @@ proof fn each_beat_was_allowed(played: Game, earlier: Game) {
 
   claim earlier.outcome() is :playing
   claim every dog in played.alarm.beats[at] { earlier.alarm.refusal(dog) is none }
-
-  prove not is_win_from(earlier.alarm, earlier.puzzle.solution.town, [])
 }

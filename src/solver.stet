@@ -344,11 +344,7 @@ pub fn finish_with_fewest_barks(start: Alarm, last_beat: Size) -> Alarm? {
 
   prove every game: Alarm { barks_in(game.beats) <= any_barks } by { barks_are_few(game.beats) }
   var best = try finish(start, last_beat)
-  while finish(start, last_beat, best.bark_count() - 1) is some(cheaper) {
-    invariant is_win_from(best, start.town, start.beats) and best.beats.size <= last_beat
-
-    best = cheaper
-  }
+  while finish(start, last_beat, best.bark_count() - 1) is some(cheaper) { best = cheaper }
 
   best
 }

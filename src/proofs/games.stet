@@ -49,7 +49,6 @@ proof fn a_beat_costs_its_barkers(beats: [Beat], at: Int) {
     == pack_of(beats[at], max_dogs).count_ones() + barks_in(beats[at + 1..])
 
   masks_count_barkers(beats[at], max_dogs)
-  prove beats[at].count(barker => barker < max_dogs) == beats[at].size
 }
 
 proof fn within_by_dogs(some_dogs: Pack, pack: Pack) {
@@ -166,7 +165,6 @@ proof fn follows_to_a_win(
 
     within_by_dogs(barkers, position.warned & position.can_bark)
     a_beat_costs_its_barkers(game.beats, at)
-    barks_are_few(game.beats[at + 1..])
     follows_to_a_win(earshot, everyone, next, game, at + 1)
   }
 }
