@@ -41,7 +41,10 @@ pub fn listed(dogs: [DogId]) -> Text {
 
 fn beats(count: Int) -> Text { count.with_noun("beat", "beats") }
 
-fn stars(count: Int) -> Text { count.with_noun("star", "stars") }
+// `with_noun` would put commas in a large total, and the town numbers beside it have none.
+fn stars(count: Int) -> Text {
+  if count == 1 { "1 star" } else { "{count} stars" }
+}
 
 fn victory(earned: Stars?) -> Text {
   var text = "The hawk swoops on empty mounds. Everyone is safe!\n"

@@ -345,6 +345,12 @@ test "scores are listed by level and then number" {
     """
 }
 
+test "a large total is written in plain digits" {
+  var card = Scorecard.new()
+  for town_number in u32(0)..400 { _ = card.note_win(Address { level: 1, town_number }, true) }
+  expect scores(card).ends_with("Level 1, town 399: 3 stars\nTotal: 1200 stars")
+}
+
 expect answer_to(["help"]).contains(each("\n  scores ", "Par is the fewest", "2 stars, or 3"))
 
 test "a sitting that's resumed from its save before every line goes just as an unbroken one does" (
