@@ -1,9 +1,11 @@
 # Notes
 
 ## Open questions
-- **With a save, what do `--level` or `--town` alone come to?** What they do without one: a missing
-  level is 1, and a missing town is random. So `--level 3` alone doesn't resume a level 3 game. It
-  starts another town, and the old beats are gone.
+- **Is `m` the map, or the dog M?** Each shortcut's letter also names a dog: M from level 2, Q from
+  level 3, R, S and U from level 4, and W at level 5. Many towns can't be won unless one of them
+  barks alone, and a hint then prints just that letter (rules 4, 7 and 12). So a lowercase letter is
+  always the shortcut, and a capital is still the dog. A lone `q` or `r` that was meant for a dog
+  now quits or restarts, even while that dog is ready.
 
 ## Rules that must always hold
 1. A dog is warned when exactly one bark reaches it on a beat, and in no other way. Only the lookout
@@ -26,6 +28,8 @@
     shown or the one just after it.
 14. No win that follows help in that town earns more than 1 star, in this sitting or a later one
     with the same save.
+15. A shortcut leaves me with the same game, stars and save as its word would.
+16. Options that all match my saved place never cost me a beat.
 
 ## Other rules that a player would notice
 - A bark carries to the six mounds around the barker, unless a ridge is in between.
@@ -35,6 +39,8 @@
 - The map marks the latest beat's collisions, and those barks that reached a dog who needed one.
 - A command's word wins over dogs that spell it: `map` shows the map, and `m a p` makes three bark.
   `?` means `help`, and `exit` means `quit`.
+- A shortcut is its lowercase letter with only spaces or tabs around it, so `M` and `m,` are the
+  dog. It gives its word's reply in every town, even once the game is over.
 - Any other word that's alone on a line is dogs run together, as `bd` is. So a misspelled command
   plays a beat if all of its letters are ready.
 - In a line of several words, each is one dog's letter or `and`, so `B, C and H` can be typed as a
@@ -53,7 +59,8 @@
 - `scores` spends no beat, and lists the towns that I've won by level and then number.
 - Without `--save` nothing is written, and stars and help last for the sitting.
 - A save keeps stars, help and my place, and is up to date before each reply is printed. Play
-  resumes there, even in a game that's over, unless the options come to another town.
+  resumes there, even in a game that's over, if each of `--level` and `--town` that I give matches
+  it. If one doesn't, or there's no save yet, a missing level is 1 and a missing town is random.
 - A save is refused, and left untouched, if it can't be read, isn't whole, holds beats that the
   rules don't allow, or is in use by another game. That goes even if I ask for another town.
 - A symbolic link to a save counts as that save, and stays a link.
