@@ -31,9 +31,14 @@ A line joins dogs that hear each other, `^^` is a ridge, and a digit counts a do
 `[A2]` is warned, `(a2)` isn't, `!A2!` has just been, and `>a2<` is where calls collided.
 
 The other commands are `wait`, `undo`, `restart`, `hint`, `answer`, `map`, `scores`, `new`, `next`,
-`help` and `quit`. There are five levels, from 9 dogs to 26, and each needs a different trick. Towns
-are made on the spot, which at level 5 can take a few seconds. On a terminal the map is in color,
-unless NO_COLOR is set.
+`help` and `quit`. Six have a shortcut, typed in lowercase and alone on a line: `u` for `undo`, `r`
+for `restart`, `w` for `wait`, `m` for `map`, `s` for `scores` and `q` for `quit`. Larger towns have
+dogs with those letters. To make one of them bark alone, type its capital, as a hint prints it: `q`
+quits, and `Q` makes Q bark.
+
+There are five levels, from 9 dogs to 26, and each needs a different trick. Towns are made on the
+spot, which at level 5 can take a few seconds. On a terminal the map is in color, unless NO_COLOR is
+set.
 
 Par is the fewest barks that save the town in time. A win earns 2 stars, or 3 if it makes par, but
 only 1 once `hint` or `answer` has helped in that town. `scores` lists each town's best.

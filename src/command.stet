@@ -2,18 +2,18 @@
 import ./alarm { Beat }
 import ./town { DogId, dog_named }
 
-pub table Word | meaning: Str {
-  wait         | "let a beat pass in silence"
-  undo         | "take back the last beat"
-  restart      | "take back every beat"
-  hint         | "suggest a beat, or say how far to go back"
-  answer       | "show a schedule that saves the town"
-  map          | "show the town again"
-  scores       | "list the stars that each town has earned"
-  new          | "play another town at this level"
-  next         | "go on to the next level"
-  help         | "show the rules and this list"
-  quit         | "leave the game"
+pub table Word | shortcut: Str? | meaning: Str {
+  wait         | "w"            | "let a beat pass in silence"
+  undo         | "u"            | "take back the last beat"
+  restart      | "r"            | "take back every beat"
+  hint         | none           | "suggest a beat, or say how far to go back"
+  answer       | none           | "show a schedule that saves the town"
+  map          | "m"            | "show the town again"
+  scores       | "s"            | "list the stars that each town has earned"
+  new          | none           | "play another town at this level"
+  next         | none           | "go on to the next level"
+  help         | none           | "show the rules and this list"
+  quit         | "q"            | "leave the game"
 }
 
 pub type Command = bark(Beat) | word(Word) | blank | unknown
@@ -35,7 +35,14 @@ fn barkers(letters: Str) -> Command {
 // A word on its own is a command, or else dogs run together, as in "bd". Several words are a list
 // of dogs, as in "b d" or "B, C and H", so "m a p" makes three bark and "d bark" makes none.
 pub fn parse(line: Str) -> Command {
-  text = line.trim().lower_ascii()
+  // A shortcut's letter also names a dog, who may have to bark alone. Hints print dogs as capitals,
+  // so shortcuts are looked for before the line is lowercased.
+  typed = line.trim()
+  for word in Word.all {
+    if word.shortcut == typed { return :word(word) }
+  }
+
+  text = typed.lower_ascii()
   words = text.split_in(separators).filter(word => not word.is_empty())
   if words is [lone_word] {
     if Word.from_name(lone_word) is some(word) { return :word(word) }

@@ -12,6 +12,28 @@ expect parse("?") == :word(:help) and parse("exit") == :word(:quit)
 expect parse(each("", "  ", ",")) == :blank
 expect parse(each("aa", "a A", "a1", "é", "a-c")) == :unknown
 
+test "a shortcut is a lowercase letter with only spaces around it" {
+  (letter, word) = each(
+    ("u", Word.undo),
+    ("r", Word.restart),
+    ("w", Word.wait),
+    ("m", Word.map),
+    ("s", Word.scores),
+    ("q", Word.quit),
+  )
+  for line in ["{letter}", "  {letter} ", "\t{letter}\r"] { expect parse(line) == :word(word) }
+  for line in [letter.upper_ascii(), "{letter},", "and {letter}"] {
+    expect parse(line) == :bark(beat(letter))
+  }
+
+  expect parse("d {letter}") == :bark(beat("d{letter}"))
+  expect parse("{letter}{letter}") == :unknown and parse("{letter} 2") == :unknown
+}
+
+test "every other letter is a dog, even the first of hint, answer, new and next" {
+  for letter in "abcdefghijklnoptvxyz".chars { expect parse("{letter}") == :bark(beat("{letter}")) }
+}
+
 test "any dogs can be typed as the game lists them, or with spaces between" (dogs: Set<DogId>) {
   if dogs.is_empty() { return }
   expect parse(listed(dogs.keys())) == :bark(dogs)

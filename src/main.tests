@@ -31,8 +31,9 @@ test "README.md's example is what the game prints" with scenarios {
 }
 
 test "quit stops reading" with scenarios {
+  line = each("quit", "exit", "q")
   with_game(() => {
-    run = run_command("--town 3", input: "quit\nhelp\n")
+    run = run_command("--town 3", input: "{line}\nhelp\n")
     expect run.exit_code == 0 and run.stdout.ends_with("Keep an eye on the sky.\n")
   })
 }
@@ -412,5 +413,57 @@ test "of games that start at once, each keeps its stars or is refused" with scen
       expect run.exit_code == 0 or run == refusal("is in use by another game")
       expect scores.contains("town {wins[at].0}: 3 stars") == (run.exit_code == 0)
     }
+  })
+}
+
+// This is written out from the ticket, apart from the table of words.
+table spelled_out(line: Str) -> Str? {
+  "u"  => "undo"
+  "r"  => "restart"
+  "w"  => "wait"
+  "m"  => "map"
+  "s"  => "scores"
+  "q"  => "quit"
+  else => none
+}
+
+test "shortcuts print and save just what their words do" with scenarios {
+  set_time_limit(120s)
+  (options, lines) = each(
+    ("--level 1 --town 10", "u;d;w;u;m;c;g;s;q;map"),
+    ("--level 1 --town 19", "w;w;w;w;u;r;h;d;e;w;m;  s ;u;q"),
+    ("--level 1 --town 10", "d;c;g;r;w;w;w;m;s;q"),
+    // In each of these, the dog with the first line's letter is ready to bark.
+    ("--level 2 --town 1", "m;M"),
+    ("--level 4 --town 2", "q;Q"),
+    ("--level 4 --town 10", "r;R"),
+    ("--level 4 --town 1", "s;S"),
+    ("--level 4 --town 27", "u;U"),
+    ("--level 5 --town 4", "w;W"),
+  )
+  short = lines.split(';').list()
+  long = short.map(line => spelled_out(line.trim()) else line)
+  with_game(() => {
+    run = run_command("{options} --save game", input: short.join("\n"))
+    expect run.exit_code == 0
+    expect run == run_command("{options} --save other", input: long.join("\n"))
+    expect read_file("other") == saved_text()
+  })
+}
+
+test "a line that only looks like a shortcut is read as dogs" with scenarios {
+  with_game(() => {
+    run = run_command("--level 1 --town 10", input: "d u\nd\nuu\nu 2\nn\nz\na\nm\nundo\ns\n")
+    expect run.stdout.contains("Ready: D\nThere's no dog U in this town.")
+    expect run.stdout.contains("""
+      Who barks on beat 2? Ready: B C H I
+      Type each barker's letter once, as in "b d", or type help.
+      Type each barker's letter once, as in "b d", or type help.
+      There's no dog N in this town. Type help for the commands.
+      There's no dog Z in this town. Type help for the commands.
+      A hasn't been warned yet, so it can't bark.
+      """)
+    expect run.stdout.count("Beat 1: D barks") == 2
+    expect run.exit_code == 0 and run.stdout.ends_with("Ready: D\nTotal: 0 stars\n")
   })
 }

@@ -26,10 +26,18 @@ const rules = """
     you in a town, a win there earns only 1. Each town keeps its best.
   """
 
+const shortcut_note = """
+  A shortcut is a lowercase letter alone on a line. If a dog has that letter,
+  type a capital to make it bark alone: m shows the map, and M makes M bark.
+  """
+
 pub fn help() -> Text {
-  var text = "{rules}\n\n  b d      make B and D bark together (bd works too)\n"
-  for word in Word.all { text.add("  {word.name.pad_end(8)} {word.meaning}\n") }
-  "{text}\n{legend}"
+  var text = "{rules}\n\n  b d        make B and D bark together (bd works too)\n"
+  for word in Word.all {
+    text.add("  {word.name.pad_end(7)} {word.shortcut else " "}  {word.meaning}\n")
+  }
+
+  "{text}\n{shortcut_note}\n\n{legend}"
 }
 
 // Returns "A", "A and B" or "A, B and C".

@@ -254,6 +254,15 @@ test "a hint's list can be typed as it's printed, even while A, N and D are read
   expect not follow_hints(edit session).has("undo")
 }
 
+test "a hint can be typed as it's printed, even if its one dog shares a shortcut's letter" {
+  set_time_limit(120s)
+  (level, number, dog) =
+    each((2, 1, "M"), (4, 2, "Q"), (4, 10, "R"), (4, 1, "S"), (4, 27, "U"), (5, 4, "W"))
+  var session = Session.new(Level(level), u32(number))
+  expect follow_hints(edit session)[0] == dog
+  expect session.game.alarm.bark_count() == session.game.puzzle.par()
+}
+
 test "the answer is given from the start, and leaves the game alone" {
   expect answer_to(["wait", "answer"]) == """
     One way to save the town, from the start:
@@ -352,6 +361,13 @@ test "a large total is written in plain digits" {
 }
 
 expect answer_to(["help"]).contains(each("\n  scores ", "Par is the fewest", "2 stars, or 3"))
+
+test "help shows each shortcut beside its word, and how to make its dog bark" {
+  text = answer_to(["help"])
+  rows = text.lines().map(line => line.words().list().first_items(2).join(" "))
+  expect rows.has(each("undo u", "restart r", "wait w", "map m", "scores s", "quit q"))
+  expect text.contains("M makes M bark")
+}
 
 test "a sitting that's resumed from its save before every line goes just as an unbroken one does" (
   seed: u32,
