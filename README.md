@@ -43,9 +43,11 @@ set.
 Par is the fewest barks that save the town in time. A win earns 2 stars, or 3 if it makes par, but
 only 1 once `hint` or `answer` has helped in that town. `scores` lists each town's best.
 
-`--save FILE` keeps stars, help and the game so far, as JSON. Play resumes from it, unless `--level`
-and `--town` come to another town. An empty FILE.lock beside it lets in one game at a time. It stays
-there afterward, and can be deleted when no game is running.
+`--save FILE` keeps stars, help and the game so far, as JSON. Play resumes from it whenever each of
+`--level` and `--town` that you give matches the saved place, so `--level 3` alone resumes a level 3
+game. Otherwise a missing level is 1, and a missing town is random. An empty FILE.lock beside the
+save lets in one game at a time. It stays there afterward, and can be deleted when no game is
+running.
 
 ## How sure is it?
 **Proved,** for any town and any way of playing:

@@ -26,6 +26,11 @@ Options is cli.Cli {
   level as "-l --level N", town as "-t --town N", save as "--save FILE"
 }
 
+// An option that's left out matches any place.
+fn Options.matches(self, place: Address) -> Bool {
+  (@level is none or @level == place.level) and (@town is none or @town == place.town_number)
+}
+
 fn look() -> Look {
   is_unwanted = (Env.get("NO_COLOR") is some(value) and not value.is_empty())
     or (Env.get("TERM") is some(kind) and kind == "dumb")
@@ -37,11 +42,7 @@ fn start(options: Options, saved: Save?) -> Session {
   town_number = options.town else u32(1 + Random.below(random_towns))
   save = saved else return Session.new(level, town_number, look())
   var session = Session.resume(save, look()) else fail SaveError.illegal_beats
-  has_choice = options.level is not none or options.town is not none
-  if has_choice and save.place != (Address { level, town_number }) {
-    _ = session.move_to(level, town_number)
-  }
-
+  if not options.matches(save.place) { _ = session.move_to(level, town_number) }
   session
 }
 

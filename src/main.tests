@@ -96,7 +96,7 @@ fn saved_text() -> Text { read_file("game") else panic("there's a save") }
 
 test "a new save starts play as usual, and it resumes at what map would show" with scenarios {
   lines = each("", "d\nc h\n", "d\nc\ng\n", "wait\nwait\nwait\n")
-  options = each("", "--town 10", "--level 1 --town 10")
+  options = each("", "--level 1", "--town 10", "--level 1 --town 10")
   with_game(() => {
     unsaved = run_command("--town 10", input: lines)
     expect run_command(town_10, input: lines) == unsaved
@@ -107,12 +107,31 @@ test "a new save starts play as usual, and it resumes at what map would show" wi
   })
 }
 
-test "options that come to another town start it afresh, and it becomes my place" with scenarios {
-  options = each("--level 2 --town 9", "--level 1 --town 10", "--town 10", "--level 2")
+test "options that all match my place resume it, and leave the save as it was" with scenarios {
+  options = each("--level 2", "--town 10", "--level 2 --town 10")
+  with_game(() => {
+    _ = run_command(town_10, input: "hint\nd\nc\ng\nnext\nwait\n")
+    before = saved_text()
+    opening = run_command("{options} --save game").stdout
+    expect opening.contains("Second Wind (town 10)") and opening.contains("Who barks on beat 2?")
+    expect saved_text() == before
+  })
+}
+
+test "an option that doesn't match starts a town afresh, and it becomes my place" with scenarios {
+  (options, heading) = each(
+    ("--level 2 --town 9", "Second Wind (town 9)"),
+    ("--level 1 --town 10", "Take Turns (town 10)"),
+    ("--town 9", "Take Turns (town 9)"),
+    ("--level 1", "Take Turns (town "),
+    ("--level 3", "The Long Way Round (town "),
+  )
   with_game(() => {
     _ = run_command("--level 2 --town 10 --save game", input: "l\n")
     opening = run_command("{options} --save game").stdout
     expect opening.contains("Barks: 0,") and not opening.contains("Second Wind (town 10)")
+    expect opening.contains(heading)
+    expect opening.contains("(town 10)") == options.contains("--town 10")
     expect run_command("--save game").stdout == opening
   })
 }
@@ -364,6 +383,76 @@ test "four sittings share a save" with scenarios {
       Level 1, town 9: 3 stars
       Level 1, town 10: 1 star
       Total: 4 stars
+      """
+  })
+}
+
+test "sittings played by shortcuts are resumed by the level or the town alone" with scenarios {
+  with_game(() => {
+    expect gist("--level 3 --town 86 --save game.save", "w; r; e; i; w; u; j; w; u; s") == """
+      Level 3 of 5: The Long Way Round (town 86)
+      Barks: 0, par 7
+      Beat 1: The town is silent.
+      Barks: 0, par 7
+      Barks: 0, par 7
+      Beat 1: E barks, warning A, B, F and I.
+      Barks: 1, par 7
+      Beat 2: I barks, warning J, M and N.
+      Barks: 2, par 7
+      Beat 3: The town is silent.
+      Barks: 2, par 7
+      Beat 2: I barks, warning J, M and N.
+      Barks: 2, par 7
+      Beat 3: J barks, warning G, K and O.
+      Barks: 3, par 7
+      Beat 4: The town is silent.
+      Barks: 3, par 7
+      Beat 3: J barks, warning G, K and O.
+      Barks: 3, par 7
+      Total: 0 stars
+      """
+
+    expect gist("--level 3 --save game.save", "u; j; g o; h p; s") == """
+      Level 3 of 5: The Long Way Round (town 86)
+      Beat 3: J barks, warning G, K and O.
+      Barks: 3, par 7
+      Beat 2: I barks, warning J, M and N.
+      Barks: 2, par 7
+      Beat 3: J barks, warning G, K and O.
+      Barks: 3, par 7
+      Beat 4: G and O bark, warning C, H and P.
+      Barks: 5, par 7
+      Beat 5: H and P bark, warning D, L and Q.
+      Barks: 7, par 7
+      This win earns 3 stars.
+      Level 3, town 86: 3 stars
+      Total: 3 stars
+      """
+
+    expect gist("--town 86 --save game.save", "r; e; s") == """
+      Level 3 of 5: The Long Way Round (town 86)
+      Beat 5: H and P bark, warning D, L and Q.
+      Barks: 7, par 7
+      Barks: 0, par 7
+      Beat 1: E barks, warning A, B, F and I.
+      Barks: 1, par 7
+      Level 3, town 86: 3 stars
+      Total: 3 stars
+      """
+
+    expect gist("--town 10 --save game.save", "d; c; g; s; q") == """
+      Level 1 of 5: Take Turns (town 10)
+      Barks: 0, par 3
+      Beat 1: D barks, warning B, C, E, H and I.
+      Barks: 1, par 3
+      Beat 2: C barks, warning A and G.
+      Barks: 2, par 3
+      Beat 3: G barks, warning F.
+      Barks: 3, par 3
+      This win earns 3 stars.
+      Level 1, town 10: 3 stars
+      Level 3, town 86: 3 stars
+      Total: 6 stars
       """
   })
 }
