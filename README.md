@@ -73,9 +73,13 @@ running.
   best, and no command takes back a star or help.
 - Resuming restores the save's town, beats, stars and help. It refuses beats that no game in that
   town could have, and accepts all others. Writing the file and reading it back are only tested.
+- Once a save is accepted, options that all match its place resume it with every beat, star and
+  help. A level or a town number that's asked for is always the one that play starts in.
+- Each of the six shortcuts, as a bare letter, is read as the same command as its word.
 
-The proofs begin once a typed line has been read as a command, and stop before the dogs are written
-out or drawn. They're about calls that return, so they don't rule out a crash or an endless wait.
+Apart from that last one, the proofs begin once the options and a typed line have been read, and
+stop before the dogs are written out or drawn. They're about calls that return, so they don't rule
+out a crash or an endless wait.
 
 **Checked on every call:** the search's schedule is played by those rules, and has to warn everyone
 in time, or the program stops. It's proved that each puzzle, and the plan behind each hint, holds a
@@ -89,12 +93,14 @@ schedule that does.
   above.
 - The map and the lines under it, which are read back and compared with a model of the rules.
 - How a hint or the answer names its dogs. The tests type the lists back in as they're printed,
-  and have to win at par.
+  and have to win at par, even where a lone dog shares a shortcut's letter.
+- That a shortcut, with or without spaces around it, prints and saves just what its word does.
 - That the save is written before each reply, and that after a kill, a power cut or a failing disk
   it holds the last reply shown or the next. Those are simulated, and the built game is also killed
   for real. So that help counts in a later sitting is only tested.
-- That a damaged save, or one that's in use, is refused and left alone, and which options resume.
-  The file has no checksum, so an edit that leaves a valid save isn't noticed.
+- That a damaged save, or one that's in use, is refused and left alone. The file has no checksum, so
+  an edit that leaves a valid save isn't noticed.
+- That an option that doesn't match the save starts a town afresh, and what a missing one comes to.
 - Reading commands and options, the list of scores, color, exit codes and all other text.
 
 ## The code

@@ -54,3 +54,11 @@ pub fn parse(line: Str) -> Command {
   names = words.filter(word => word != "and")
   if names.all(name => name.size == 1) { barkers(names.join("")) } else { :unknown }
 }
+
+// A session is only given the command, so it can't tell a shortcut from its word.
+claim parse("u") == parse("undo")
+claim parse("r") == parse("restart")
+claim parse("w") == parse("wait")
+claim parse("m") == parse("map")
+claim parse("s") == parse("scores")
+claim parse("q") == parse("quit")

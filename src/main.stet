@@ -38,6 +38,20 @@ fn look() -> Look {
 }
 
 fn start(options: Options, saved: Save?) -> Session {
+  // Options that all match my saved place never cost me a beat, a star or my place.
+  claim if succeeds and saved is some(kept) {
+    asked = Address {
+      level: options.level else kept.place.level,
+      town_number: options.town else kept.place.town_number,
+    }
+
+    if asked == kept.place { identical(result.save(), kept) }
+  }
+
+  // Nor is an option ever passed over in favor of the save.
+  claim if succeeds and options.level is some(asked) { result.save().place.level == asked }
+  claim if succeeds and options.town is some(asked) { result.save().place.town_number == asked }
+
   level: Level = options.level else 1
   town_number = options.town else u32(1 + Random.below(random_towns))
   save = saved else return Session.new(level, town_number, look())
