@@ -57,33 +57,31 @@ running.
   it isn't.
 - No dog barks before it's warned, or more often than its breath allows. Until the game is over, a
   beat that keeps those rules is accepted, and one that doesn't changes nothing.
-- The collisions found for a beat are at exactly the unwarned dogs that heard two barks or more.
-- The game counts as won exactly when everyone is warned. Otherwise the hawk lands after as many
-  beats as the town's solution has, and no beat can follow. No schedule saves the town sooner.
-- Par can be made, since the town's solution makes it, and no schedule saves the town in time with
-  fewer barks.
+- Calls collide at exactly the unwarned dogs that hear two barks or more on a beat.
+- The game is won exactly when everyone is warned, and no beat follows the hawk's landing.
+- No schedule saves the town with a beat to spare, or in time with fewer barks than par.
 - `undo` takes back just the last beat, and `restart` all of them, in the same town. `new` and
   `next` start afresh with the next number or level. Asking for a hint, the answer, the map, the
-  scores or help leaves the game as it was.
-- If the game isn't won yet but still can be, a hint suggests a beat that will be accepted, and
-  which begins a win with the fewest barks still possible. If no way of playing on would win, the
-  hint says so, and gives the fewest beats to undo.
-- Help is noted for `answer`, and for `hint` in a game that isn't won, in that town alone. Only a
+  scores or help spends no beat.
+- A hint says that the town can't be saved exactly when that's so, and gives the fewest beats to
+  undo. When it suggests a beat, no other beat leads to a win with fewer barks.
+- `answer` counts as help, and so does `hint` unless the game is won, in that town alone. Only a
   winning beat earns stars: 1 after help, and otherwise 3 at par and 2 over it. Each town keeps its
   best, and no command takes back a star or help.
-- Resuming restores the save's town, beats, stars and help. It refuses beats that no game in that
-  town could have, and accepts all others. Writing the file and reading it back are only tested.
-- Once a save is accepted, options that all match its place resume it with every beat, star and
-  help. A level or a town number that's asked for is always the one that play starts in.
-- Each of the six shortcuts, as a bare letter, is read as the same command as its word.
+- A save's beats are allowed exactly when a game in its town could have had them.
+- If the game starts from a save, and each option that you give matches it, you're back in your town
+  with every beat, star and help.
+- Play starts with the level and town number that you ask for. That a fresh start has the right map
+  for them is only tested.
+- `u`, `r`, `w`, `m`, `s` and `q`, with nothing around them, are read just as their words are.
 
-Apart from that last one, the proofs begin once the options and a typed line have been read, and
-stop before the dogs are written out or drawn. They're about calls that return, so they don't rule
-out a crash or an endless wait.
+The proofs leave out the save file, the printed text, and the reading of options and of any other
+line. Nor do they rule out a crash, an endless wait or a refusal to start.
 
-**Checked on every call:** the search's schedule is played by those rules, and has to warn everyone
-in time, or the program stops. It's proved that each puzzle, and the plan behind each hint, holds a
-schedule that does.
+**Checked on every call:** that the town can be saved in time at par, and that a hint's beat is
+allowed and begins a win. Whenever the game finds a schedule, it plays it through by the rules, and
+stops with an error unless everyone is warned in time. It's proved that par and hints come only from
+schedules that passed.
 
 **Only tested:**
 - That a town is found for each level, and that the level's advice is true of it. A separate, plain
@@ -92,15 +90,16 @@ schedule that does.
 - That a number always gives the same town. Six towns a level are pinned, and so is the example
   above.
 - The map and the lines under it, which are read back and compared with a model of the rules.
-- How a hint or the answer names its dogs. The tests type the lists back in as they're printed,
-  and have to win at par, even where a lone dog shares a shortcut's letter.
+- That `answer` shows a win at par, and that a hint names the right dogs. The tests type the lists
+  back in as they're printed, even where a lone dog shares a shortcut's letter.
 - That a shortcut, with or without spaces around it, prints and saves just what its word does.
-- That the save is written before each reply, and that after a kill, a power cut or a failing disk
-  it holds the last reply shown or the next. Those are simulated, and the built game is also killed
-  for real. So that help counts in a later sitting is only tested.
+- That the save file carries your stars, help and place to the next sitting. It's written before
+  each reply, so after a kill, a power cut or a failing disk it holds the last position shown or the
+  next. Those are simulated, and the built game is also killed for real.
 - That a damaged save, or one that's in use, is refused and left alone. The file has no checksum, so
   an edit that leaves a valid save isn't noticed.
-- That an option that doesn't match the save starts a town afresh, and what a missing one comes to.
+- That an option that doesn't match the save starts a town afresh and keeps your stars and help, and
+  that a missing level is then 1 and a missing town random.
 - Reading commands and options, the list of scores, color, exit codes and all other text.
 
 ## The code
