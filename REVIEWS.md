@@ -35,3 +35,45 @@ Each of these is a gap that NOTES.md or README.md names, and each can hurt a pla
 - Changing the save's files during a game, which isn't noticed. A save that's replaced is
   overwritten by the next beat, and one that's deleted isn't written again until something changes.
   Deleting the lock, or using a hard link, lets in a second game. Nothing promises otherwise.
+
+## 2027-01-07, at 587526c
+**No bug found.** The code is as it was at edb4fdc, so this review looked where that one didn't.
+
+### For the owner to decide
+Each of these follows the tickets and NOTES.md. The first two can hurt a player.
+
+1. **After `next` or `new`, running the same command again still loses a half-solved town.** That's
+   the last ticket's complaint, reached another way: the place has moved, so the option no longer
+   matches. The save is overwritten before the first prompt, and nothing says so.
+   - `--level 3 --town 1193 --save game.save`, then `next`, `f`, `e k`. Now `--level 3 --save
+     game.save` starts a random level 3 town, and the two beats at level 4 are gone.
+   - `--town 9 --save game.save`, then `new`, `d`, `c`. The same command starts town 9 afresh, and
+     going back by `--town 10` finds no beats.
+2. **The game suggests `hint` without saying that it costs stars.** In `--level 1 --town 10`, `w`
+   three times ends with "Type undo, restart or hint." That hint only says to undo 3 beats. Then
+   `r`, `d`, `c`, `g` makes par and earns 1 star, and the town can never earn more. Only `help` and
+   README.md give the price.
+3. **Two numbers can give the same town, and help in one doesn't count in the other.** At level 1,
+   `answer` in town 238 is a 3-star win in town 6375 with the same save. Of towns 0 to 99,999 at
+   that level, 1,095 repeat an earlier map. A player is unlikely to meet such a pair.
+
+### What I tried
+- Builds of three earlier versions (0f41477, 679ceee and e883263). In 1,500 towns over all five
+  levels, each had today's map and deadline. 200 saves that e883263 wrote, with stars, help and
+  beats, resumed the same today under each way for the options to match.
+- 36,000 games of good and bad play in 4,500 towns, with numbers from the whole range and a hint at
+  every beat. The slowest hint took under 0.01 s, and the slowest start 1.8 s. On every map, two
+  neighbors had either a whole line or a ridge between them, and `*` marked just the barks that
+  reached a dog who needed one.
+- A real terminal, with and without a save: Ctrl-C, Ctrl-D in the middle of a line, a hangup,
+  stopping and continuing, arrow keys, backspace and pasted lines. Without its color, the text is
+  the same as in a pipe.
+- 300 kills by four signals during play. The save always opened, and no stray file was left.
+- A save with 200,000 won towns, which opened, took `s` and was right in 0.4 s. A reformatted save
+  opens, and so does one whose stars were edited, as README.md says.
+- Saving under limits on file size and open files, with closed standard streams, with the save as
+  the game's input or output, and with FILE.lock as a pipe, a folder or a link. Also moving the
+  save's folder, and pointing its link at another save, during a game. No save was damaged.
+- Other spellings of options (`--town=+10`, `--town 010`, `-l1`), and repeating one.
+
+Not tried: a save that's read-only to the player or belongs to another user, since I ran as root.
