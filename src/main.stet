@@ -4,7 +4,6 @@
 import cli
 import io
 import system
-import ./command { parse }
 import ./narration { introduction }
 import ./picture { Look }
 import ./puzzle { Level }
@@ -75,7 +74,7 @@ fn play(options: Options) {
   if not show("{introduction}\n{session.opening()}", session, edit file) { return }
   var input = io.stdin()
   while input.read_line() is some(line) {
-    command = parse(line.utf8_lossy())
+    command = session.read(line.utf8_lossy())
     reply = session.respond(command)
     if not show(reply, session, edit file) or command is :word(:quit) { return }
   }

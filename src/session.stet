@@ -1,7 +1,7 @@
 // One sitting at the game. It takes a command and returns what to print, and uses no ports.
 import json { Json }
 import ./alarm { Beat, Refusal, barks_in, is_safe }
-import ./command { Command }
+import ./command { Command, parse }
 import ./game { Game, GameOver }
 import ./narration { answer, explain, help, hint, prompt, scene, scores }
 import ./picture { Look }
@@ -51,6 +51,9 @@ pub fn Session.opening(self) -> Text {
   heading = "Level {@level} of {last_level}: {taught.title} (town {@town_number})"
   "\n{heading}\n{taught.advice}\n{scene(@game, @look)}"
 }
+
+// Says what a line means in this game.
+pub fn Session.read(self, line: Str) -> Command { parse(line) }
 
 fn Session.bark(edit self, beat: Beat) -> Text {
   @game.bark(beat) catch e {

@@ -1,5 +1,4 @@
 import random
-import ./command { parse }
 import ./map_reading { expect_true_map }
 import ./model { Model }
 import ./puzzle { Puzzle }
@@ -11,16 +10,18 @@ fn session_in(town: Town) -> Session {
   Session { level: 1, town_number: 0, game, look: :plain, card: Scorecard.new() }
 }
 
+fn Session.enter(edit self, line: Str) -> Text { @respond(@read(line)) }
+
 fn session_after(lines: [Str]) -> Session {
   var session = session_in(triangle())
-  for line in lines { _ = session.respond(parse(line)) }
+  for line in lines { _ = session.enter(line) }
   session
 }
 
 // Returns the answer to the last line.
 fn answer_to(lines: [Str]) -> Text {
   var session = session_after(lines[..lines.size - 1])
-  session.respond(parse(lines[lines.size - 1]))
+  session.enter(lines[lines.size - 1])
 }
 
 test "a beat shows the map, the news and the hawk" {
@@ -48,8 +49,8 @@ test "a loss names those who were left out, and allows no more beats" {
 
 test "a town that's out of breath with a beat to go says so, and the hint agrees" {
   var session = session_in(sketch(["  1", " 1 1", "0 0 0"]))
-  _ = session.respond(parse("a"))
-  expect session.respond(parse("b c")).ends_with("""
+  _ = session.enter("a")
+  expect session.enter("b c").ends_with("""
     1 beat left, 5 of 6 warned
     Barks: 3, par 3
     Every warned dog is out of breath. Type undo, restart or hint.
@@ -172,8 +173,8 @@ test "through barks, slips, undos and restarts, every screen agrees with the mod
       beats.push(Set.of(barkers))
     }
 
-    reply = session.respond(parse(line))
-    shown = session.respond(parse("map"))
+    reply = session.enter(line)
+    shown = session.enter("map")
     if beats.size > played and not model_after(town, beats).is_warned.has(false) {
       stars = if beats.flat_map(beat => beat.keys()).size == par { 3 } else { 2 }
       expect reply == shown.replace("safe!\n", "safe!\nThis win earns {stars} stars.\n")
@@ -200,7 +201,7 @@ fn follow_hints(edit session: Session) -> List<Text> {
   var typed = List<Text>()
   for _ in 0..=session.game.puzzle.last_beat() {
     if session.game.outcome() is :saved { break }
-    advice = session.respond(parse("hint"))
+    advice = session.enter("hint")
     lines: List<Text> = match advice.words().list() {
       ["Try", "having", ..] => [advice.trim_prefix("Try having ").trim_suffix(" bark.")]
       ["The", "town", "can't", "be", "saved", "from", "here.", "Undo", count, ..] => {
@@ -210,11 +211,11 @@ fn follow_hints(edit session: Session) -> List<Text> {
       else => panic("a hint either names barkers or says to undo")
     }
 
-    for line in lines { _ = session.respond(parse(line)) }
+    for line in lines { _ = session.enter(line) }
     typed.append(lines)
   }
 
-  expect session.respond(parse("")).contains("Everyone is safe!")
+  expect session.enter("").contains("Everyone is safe!")
   typed
 }
 
@@ -247,10 +248,10 @@ test "the hints also rescue a player who has barked at random" {
 
 test "a hint's list can be typed as it's printed, even while A, N and D are ready" {
   var session = Session.new(3, 75)
-  for line in ["c", "d f", "b j"] { _ = session.respond(parse(line)) }
-  expect session.respond(parse("")).ends_with("Ready: A D E F G H I K N O")
-  expect session.respond(parse("hint")) == "Try having H, I and O bark."
-  expect session.respond(parse("H, I and O")).contains("Beat 4: H, I and O bark,")
+  for line in ["c", "d f", "b j"] { _ = session.enter(line) }
+  expect session.enter("").ends_with("Ready: A D E F G H I K N O")
+  expect session.enter("hint") == "Try having H, I and O bark."
+  expect session.enter("H, I and O").contains("Beat 4: H, I and O bark,")
   expect not follow_hints(edit session).has("undo")
 }
 
@@ -277,9 +278,9 @@ test "a town that's saved by each dog barking as soon as it's warned doesn't say
   var session = Session.new(1, 14)
   opening = session.opening()
   expect opening.ends_with("Ready: H")
-  expect session.respond(parse("h")).contains("warning E, G and I.")
-  expect session.respond(parse("e g i")).contains("warning B, C and D.")  // D has no breath.
-  expect session.respond(parse("b c")).contains("Everyone is safe!")
+  expect session.enter("h").contains("warning E, G and I.")
+  expect session.enter("e g i").contains("warning B, C and D.")  // D has no breath.
+  expect session.enter("b c").contains("Everyone is safe!")
   expect not opening.contains("as soon as it can, the hawk wins")
 }
 
@@ -294,7 +295,7 @@ test "new keeps the level, and next goes up until the last one" {
 // Returns what each win earned, for lines that are separated by semicolons.
 fn earnings(lines: Str) -> List<Text> {
   var session = session_in(triangle())
-  replies = lines.split(';').list().map(line => session.respond(parse(line)))
+  replies = lines.split(';').list().map(line => session.enter(line))
   replies.filter_map(reply => {
     (_, rest) = reply.cut_text("Everyone is safe!\nThis win earns ")
     rest.map(text => "{text.cut('\n').0}")
@@ -335,8 +336,7 @@ test "stars stay when I move on, and help doesn't follow me" {
   (line, town) = each(("new", "Level 1, town 1"), ("next", "Level 2, town 0"))
   var session = session_after(["hint", "a", "b", "c", line])
   for beat in copy session.game.puzzle.solution.beats { _ = session.respond(:bark(beat)) }
-  expect session.respond(parse("scores"))
-    == "Level 1, town 0: 1 star\n{town}: 3 stars\nTotal: 4 stars"
+  expect session.enter("scores") == "Level 1, town 0: 1 star\n{town}: 3 stars\nTotal: 4 stars"
 }
 
 test "scores are listed by level and then number" {
@@ -385,7 +385,7 @@ test "a sitting that's resumed from its save before every line goes just as an u
     command: Command = if line.is_empty() and plan.win.beats.get(plan.beats_kept) is some(beat) {
       :bark(beat)
     } else {
-      parse(line)
+      unbroken.read(line)
     }
 
     save = json.decode_saved<Save>(json.encode(resumed.save()))
