@@ -556,3 +556,61 @@ test "a line that only looks like a shortcut is read as dogs" with scenarios {
     expect run.exit_code == 0 and run.stdout.ends_with("Ready: D\nTotal: 0 stars\n")
   })
 }
+
+// Types the lines, which semicolons separate, and returns all that's printed.
+fn transcript(options: Str, lines: Str) -> Text {
+  run = run_command(options, input: lines.replace("; ", "\n"))
+  expect run.exit_code == 0 and run.stderr == ""
+  run.stdout
+}
+
+test "q doesn't quit while Q is ready, and does once the game is won" with scenarios {
+  with_game(() => {
+    printed = transcript("--level 3 --town 255", "b; c; g h; i l n; q; Q; s; q; map")
+    expect printed.contains("""
+      Who barks on beat 5? Ready: A B D E F I K M O Q
+      "q" could mean two things. Type Q for the dog, or quit for the command.\n\n
+      """)
+    expect printed.ends_with(
+      "Level 3, town 255: 3 stars\nTotal: 3 stars\nKeep an eye on the sky.\n"
+    )
+  })
+}
+
+test "r and u take back no beat while R and U are ready" with scenarios {
+  with_game(() => {
+    (town, beats) = ("--level 4 --town 1193", "f; e k; d o; c n p; b m")
+    before = transcript(town, beats)
+    after = transcript(town, "{beats}; map; R; undo").trim_prefix(before)
+    expect before.ends_with("Ready: A B H I J R T U\n")
+      and after.contains("This win earns 3 stars.")
+    expect transcript(town, "{beats}; r;   u ; m; R; u") == """
+      {before}"r" could mean two things. Type R for the dog, or restart for the command.
+      "u" could mean two things. Type U for the dog, or undo for the command.
+      {after}
+      """
+  })
+}
+
+test "a shortcut is refused just while its dog is listed, so never after a loss" with scenarios {
+  set_time_limit(120s)
+  with_game(() => {
+    printed =
+      transcript("--level 5 --town 28", "x; w; q; s; r; R; m; s; W; wait; wait; wait; r; q; map")
+    expect printed.contains("""
+      Who barks on beat 2? Ready: Q R W X Y
+      "w" could mean two things. Type W for the dog, or wait for the command.
+      "q" could mean two things. Type Q for the dog, or quit for the command.
+      Total: 0 stars
+      "r" could mean two things. Type R for the dog, or restart for the command.\n\n
+      """)
+    expect printed.contains("""
+      Who barks on beat 3? Ready: M N Q S W X Y
+      "m" could mean two things. Type M for the dog, or map for the command.
+      "s" could mean two things. Type S for the dog, or scores for the command.\n\n
+      """)
+    expect printed.contains("Beat 3: W barks, warning nobody.")
+      and printed.count("The hawk lands") == 1
+    expect printed.ends_with("Who barks on beat 1? Ready: X\nKeep an eye on the sky.\n")
+  })
+}
