@@ -3,6 +3,7 @@ import tasks
 import server/scenarios {
   CommandResult, becomes_true, read_file, run_command, set_disk_fault, start_command, write_file,
 }
+import ./model { spelled_out }
 import ./puzzle { generate, last_level }
 import ./town { name }
 
@@ -503,17 +504,6 @@ test "of games that start at once, each keeps its stars or is refused" with scen
       expect scores.contains("town {wins[at].0}: 3 stars") == (run.exit_code == 0)
     }
   })
-}
-
-// This is written out from the ticket, apart from the table of words.
-table spelled_out(line: Str) -> Str? {
-  "u"  => "undo"
-  "r"  => "restart"
-  "w"  => "wait"
-  "m"  => "map"
-  "s"  => "scores"
-  "q"  => "quit"
-  else => none
 }
 
 test "shortcuts print and save just what their words do" with scenarios {

@@ -130,3 +130,14 @@ pub fn Model.fewest_barks(self, beat_count: Int) -> Int? {
 
   costs.filter_map((state, cost) => if state.0.has(false) { none } else { cost }).min()
 }
+
+// This is written out from the ticket, apart from the table of words.
+pub table spelled_out(line: Str) -> Str? {
+  "u"  => "undo"
+  "r"  => "restart"
+  "w"  => "wait"
+  "m"  => "map"
+  "s"  => "scores"
+  "q"  => "quit"
+  else => none
+}

@@ -7,6 +7,7 @@ import ./narration { answer, explain, help, hint, prompt, scene, scores }
 import ./picture { Look }
 import ./puzzle { Level, generate, last_level, lesson }
 import ./scorecard { Address, Scorecard, Stars, stars_in }
+import ./town { dog_named }
 
 pub type Session { level: Level, town_number: u32, game: Game, look: Look, card: Scorecard }
 
@@ -53,7 +54,15 @@ pub fn Session.opening(self) -> Text {
 }
 
 // Says what a line means in this game.
-pub fn Session.read(self, line: Str) -> Command { parse(line) }
+pub fn Session.read(self, line: Str) -> Command {
+  // The harm: I type the letter of a dog that can bark, and it's taken for a command.
+  spec typed = line.trim()
+  claim if typed.size == 1 and dog_named(typed[0]) is some(dog) {
+    if @game.outcome() is :playing and @game.alarm.refusal(dog) is none { result is not :word(_) }
+  }
+
+  parse(line)
+}
 
 fn Session.bark(edit self, beat: Beat) -> Text {
   @game.bark(beat) catch e {

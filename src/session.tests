@@ -1,8 +1,8 @@
 import random
 import ./map_reading { expect_true_map }
-import ./model { Model }
+import ./model { Model, spelled_out }
 import ./puzzle { Puzzle }
-import ./samples { sketch, triangle }
+import ./samples { ids, sketch, triangle }
 import ./town { DogId, Town }
 
 fn session_in(town: Town) -> Session {
@@ -183,6 +183,52 @@ test "through barks, slips, undos and restarts, every screen agrees with the mod
     }
 
     expect_true_scene(shown, town, beats, last_beat, par)
+  }
+}
+
+// Types each letter in both cases, and goes by the dogs that the prompt lists.
+fn expect_true_letters(session: Session) {
+  listed = prompt(session.game).cut_text("Ready: ").1 else ""
+  for letter in "abcdefghijklmnopqrstuvwxyz".chars.map(letter => "{letter}") {
+    capital = letter.upper_ascii()
+    expect session.read(capital) == :bark(Set.of(ids(letter)))
+    for line in ["{letter}", " {letter}\t"] {
+      if spelled_out(letter) is some(word) and listed.contains(capital) {
+        var after = copy session
+        expect after.enter(line)
+          == "\"{letter}\" could mean two things. Type {capital} for the dog, or {word} for the command."
+        expect after == session and session.read(line) is not :word(_)
+        expect session.read(word) is :word(meant) and meant.name == word
+      } else {
+        expect session.read(line) == session.read(spelled_out(letter) else capital)
+      }
+    }
+  }
+}
+
+// Returns each position of a game in which most of the ready dogs bark on each beat.
+fn random_game(start: Session, seed: Int) -> List<Session> {
+  var session = copy start, rng = random.new(seed), positions: List<Session> = [start]
+  while session.game.outcome() is :playing {
+    ready = ready_dogs(model_after(session.game.alarm.town, session.game.alarm.beats))
+    _ = session.respond(:bark(Set.of(ready.filter(_ => rng.chance(0.7)))))
+    positions.push(session)
+  }
+
+  positions
+}
+
+test "in any position, a shortcut is refused if its dog is listed, and otherwise is its word" {
+  set_time_limit(120s)
+  start = Session.new(Level(each(1..=last_level)), 2)
+  for seed in 0..20 {
+    for session in random_game(start, seed) { expect_true_letters(session) }
+  }
+
+  var winner = copy start
+  for beat in start.game.puzzle.solution.beats {
+    _ = winner.respond(:bark(beat))
+    expect_true_letters(winner)
   }
 }
 
