@@ -1,11 +1,7 @@
 # Notes
 
 ## Open questions
-- **Is `m` the map, or the dog M?** Each shortcut's letter also names a dog: M from level 2, Q from
-  level 3, R, S and U from level 4, and W at level 5. Many towns can't be won unless one of them
-  barks alone, and a hint then prints just that letter (rules 4, 7 and 12). So a lowercase letter is
-  always the shortcut, and a capital is still the dog. A lone `q` or `r` that was meant for a dog
-  now quits or restarts, even while that dog is ready.
+None.
 
 ## Rules that must always hold
 1. A dog is warned when exactly one bark reaches it on a beat, and in no other way. Only the lookout
@@ -28,7 +24,8 @@
     shown or the one just after it.
 14. No win that follows help in that town earns more than 1 star, in this sitting or a later one
     with the same save.
-15. A shortcut leaves me with the same game, stars and save as its word would.
+15. A shortcut whose dog is listed as Ready changes nothing. Any other leaves me with the same game,
+    stars and save as its word would.
 16. Options that all match my saved place never cost me a beat.
 
 ## Other rules that a player would notice
@@ -40,7 +37,8 @@
 - A command's word wins over dogs that spell it: `map` shows the map, and `m a p` makes three bark.
   `?` means `help`, and `exit` means `quit`.
 - A shortcut is its lowercase letter with only spaces or tabs around it, so `M` and `m,` are the
-  dog. It gives its word's reply in every town, even once the game is over.
+  dog. While that dog is listed as Ready, the whole reply is one line that names the capital and the
+  word. Otherwise it's the word's reply, as it always is once the game is won or lost.
 - Any other word that's alone on a line is dogs run together, as `bd` is. So a misspelled command
   plays a beat if all of its letters are ready.
 - In a line of several words, each is one dog's letter or `and`, so `B, C and H` can be typed as a

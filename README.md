@@ -33,8 +33,9 @@ A line joins dogs that hear each other, `^^` is a ridge, and a digit counts a do
 The other commands are `wait`, `undo`, `restart`, `hint`, `answer`, `map`, `scores`, `new`, `next`,
 `help` and `quit`. Six have a shortcut, typed in lowercase and alone on a line: `u` for `undo`, `r`
 for `restart`, `w` for `wait`, `m` for `map`, `s` for `scores` and `q` for `quit`. Larger towns have
-dogs with those letters. To make one of them bark alone, type its capital, as a hint prints it: `q`
-quits, and `Q` makes Q bark.
+dogs with those letters. While a dog is listed as Ready, the shortcut with its letter is refused and
+changes nothing, so type the capital or the word: `Q` makes Q bark, and `quit` quits. A shortcut
+acts as its word whenever that dog isn't listed, so always once the game is won or lost.
 
 There are five levels, from 9 dogs to 26, and each needs a different trick. Towns are made on the
 spot, which at level 5 can take a few seconds. On a terminal the map is in color, unless NO_COLOR is

@@ -16,7 +16,12 @@ pub table Word | shortcut: Str? | meaning: Str {
   quit         | "q"            | "leave the game"
 }
 
-pub type Command = bark(Beat) | word(Word) | blank | unknown
+pub type Command =
+  | bark(Beat)
+  | word(Word)
+  | ambiguous(DogId, Word)  // a shortcut whose letter also names a dog that's ready
+  | blank
+  | unknown
 
 const separators = ascii_set(" \t,")
 
@@ -34,12 +39,14 @@ fn barkers(letters: Str) -> Command {
 
 // A word on its own is a command, or else dogs run together, as in "bd". Several words are a list
 // of dogs, as in "b d" or "B, C and H", so "m a p" makes three bark and "d bark" makes none.
-pub fn parse(line: Str) -> Command {
+pub fn parse(line: Str, ready: [DogId] = []) -> Command {
   // A shortcut's letter also names a dog, who may have to bark alone. Hints print dogs as capitals,
   // so shortcuts are looked for before the line is lowercased.
   typed = line.trim()
   for word in Word.all {
-    if word.shortcut == typed { return :word(word) }
+    if word.shortcut != typed { continue }
+    if dog_named(typed[0]) is some(dog) and ready.has(dog) { return :ambiguous(dog, word) }
+    return :word(word)
   }
 
   text = typed.lower_ascii()

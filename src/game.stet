@@ -2,6 +2,7 @@
 import ./alarm { Alarm, Beat, barks_in, is_safe, is_win_from }
 import ./puzzle { Puzzle }
 import ./solver { finish_with_fewest_barks }
+import ./town { DogId }
 
 pub type Outcome = playing | saved | too_late
 
@@ -34,6 +35,16 @@ pub fn Game.outcome(self) -> Outcome {
   } else {
     :playing
   }
+}
+
+// The dogs that can bark on the next beat. There are none once the game is over.
+pub fn Game.ready(self) -> List<DogId> {
+  claim every dog: DogId {
+    result.has(dog) == (@outcome() is :playing and @alarm.refusal(dog) is none)
+  }
+
+  if @outcome() is not :playing { return [] }
+  @alarm.town.everyone().filter(dog => @alarm.refusal(dog) is none)
 }
 
 pub fn Game.bark(edit self, beat: Beat) {

@@ -512,13 +512,8 @@ test "shortcuts print and save just what their words do" with scenarios {
     ("--level 1 --town 10", "u;d;w;u;m;c;g;s;q;map"),
     ("--level 1 --town 19", "w;w;w;w;u;r;h;d;e;w;m;  s ;u;q"),
     ("--level 1 --town 10", "d;c;g;r;w;w;w;m;s;q"),
-    // In each of these, the dog with the first line's letter is ready to bark.
-    ("--level 2 --town 1", "m;M"),
-    ("--level 4 --town 2", "q;Q"),
-    ("--level 4 --town 10", "r;R"),
-    ("--level 4 --town 1", "s;S"),
-    ("--level 4 --town 27", "u;U"),
-    ("--level 5 --town 4", "w;W"),
+    // This town has a dog for each letter. None is warned at first, and then the game is lost.
+    ("--level 5 --town 28", "w;u;w;m;s;r;x;R;wait;wait;wait;wait;w;m;s;u;wait;q;map"),
   )
   short = lines.split(';').list()
   long = short.map(line => spelled_out(line.trim()) else line)
@@ -527,6 +522,29 @@ test "shortcuts print and save just what their words do" with scenarios {
     expect run.exit_code == 0
     expect run == run_command("{options} --save other", input: long.join("\n"))
     expect read_file("other") == saved_text()
+  })
+}
+
+test "a shortcut whose dog is ready prints one line, and leaves the save as it was" with scenarios {
+  set_time_limit(120s)
+  (options, letter) = each(
+    ("--level 2 --town 1", "m"),
+    ("--level 4 --town 2", "q"),
+    ("--level 4 --town 10", "r"),
+    ("--level 4 --town 1", "s"),
+    ("--level 4 --town 27", "u"),
+    ("--level 5 --town 4", "w"),
+  )
+  (capital, word) = (letter.upper_ascii(), spelled_out(letter) else panic("it's a shortcut"))
+  with_game(() => {
+    opening = transcript("{options} --save game", "wait")
+    before = saved_text()
+    expect transcript("{options} --save other", "wait; {letter}; ; ") == """
+      {opening}"{letter}" could mean two things. Type {capital} for the dog, or {word} for the command.
+      Who barks on beat 2? Ready: {capital}\n
+      """
+    expect read_file("other") == before
+    expect transcript("--save other", "{letter}; {capital}").contains("Beat 2: {capital} barks")
   })
 }
 

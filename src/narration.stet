@@ -27,8 +27,9 @@ const rules = """
   """
 
 const shortcut_note = """
-  A shortcut is a lowercase letter alone on a line. If a dog has that letter,
-  type a capital to make it bark alone: m shows the map, and M makes M bark.
+  A shortcut is a lowercase letter alone on a line. While the dog with that
+  letter is listed as Ready, the shortcut is refused and changes nothing. Type
+  the word or the capital: map shows the map, and M makes M bark.
   """
 
 pub fn help() -> Text {
@@ -68,6 +69,11 @@ pub fn explain(refusal: Refusal) -> Text {
   }
 }
 
+pub fn ambiguity(dog: DogId, word: Word) -> Text {
+  choice = "Type {name(dog)} for the dog, or {word.name} for the command."
+  "\"{name(dog).lower_ascii()}\" could mean two things. {choice}"
+}
+
 // `at` counts beats from 0.
 pub fn report(at: Size, news: News) -> Text {
   if news.barkers.is_empty() { return "Beat {at + 1}: The town is silent." }
@@ -87,15 +93,14 @@ fn hawk_track(game: Game) -> Text {
 // Asks for the next beat, or says how the game ended. Only the winning beat has `earned` anything.
 pub fn prompt(game: Game, earned: Stars? = none) -> Text {
   alarm = game.alarm
-  everyone = alarm.town.everyone()
   match game.outcome() {
     :saved => victory(earned)
     :too_late => {
-      unwarned = everyone.filter(dog => not alarm.is_warned(dog))
+      unwarned = alarm.town.everyone().filter(dog => not alarm.is_warned(dog))
       "The hawk lands, and {listed(unwarned)} never got the warning.\nType undo, restart or hint."
     }
     :playing => {
-      ready = everyone.filter(dog => alarm.refusal(dog) is none)
+      ready = game.ready()
       if ready.is_empty() {
         return "Every warned dog is out of breath. Type undo, restart or hint."
       }

@@ -3,7 +3,7 @@ import json { Json }
 import ./alarm { Beat, Refusal, barks_in, is_safe }
 import ./command { Command, parse }
 import ./game { Game, GameOver }
-import ./narration { answer, explain, help, hint, prompt, scene, scores }
+import ./narration { ambiguity, answer, explain, help, hint, prompt, scene, scores }
 import ./picture { Look }
 import ./puzzle { Level, generate, last_level, lesson }
 import ./scorecard { Address, Scorecard, Stars, stars_in }
@@ -61,7 +61,7 @@ pub fn Session.read(self, line: Str) -> Command {
     if @game.outcome() is :playing and @game.alarm.refusal(dog) is none { result is not :word(_) }
   }
 
-  parse(line)
+  parse(line, @game.ready())
 }
 
 fn Session.bark(edit self, beat: Beat) -> Text {
@@ -136,6 +136,7 @@ pub fn Session.respond(edit self, command: Command) -> Text {
     :word(:restart | :new | :next) => @game.alarm.beats.is_empty()
     :word(:hint | :answer | :map | :scores | :help | :quit) | :blank | :unknown =>
       identical(@game.alarm.beats, was)
+    :ambiguous(_, _) => identical(self, old self)
   }
 
   // Only `new` and `next` leave the town.
@@ -193,6 +194,7 @@ pub fn Session.respond(edit self, command: Command) -> Text {
     :word(:next) => @next_level()
     :word(:help) => help()
     :word(:quit) => "Keep an eye on the sky."
+    :ambiguous(dog, word) => ambiguity(dog, word)
     :blank => prompt(@game)
     :unknown => "Type each barker's letter once, as in \"b d\", or type help."
   }

@@ -413,6 +413,7 @@ test "help shows each shortcut beside its word, and how to make its dog bark" {
   rows = text.lines().map(line => line.words().list().first_items(2).join(" "))
   expect rows.has(each("undo u", "restart r", "wait w", "map m", "scores s", "quit q"))
   expect text.contains("M makes M bark")
+  expect text.contains("listed as Ready, the shortcut is refused and changes nothing")
 }
 
 test "a sitting that's resumed from its save before every line goes just as an unbroken one does" (
