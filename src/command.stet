@@ -62,7 +62,7 @@ pub fn parse(line: Str, ready: [DogId] = []) -> Command {
   if names.all(name => name.size == 1) { barkers(names.join("")) } else { :unknown }
 }
 
-// A session is only given the command, so it can't tell a shortcut from its word.
+// Unless its dog is ready, a shortcut gives the very command that its word does.
 claim parse("u") == parse("undo")
 claim parse("r") == parse("restart")
 claim parse("w") == parse("wait")
