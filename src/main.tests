@@ -622,3 +622,44 @@ test "a shortcut is refused just while its dog is listed, so never after a loss"
     expect printed.ends_with("Who barks on beat 1? Ready: X\nKeep an eye on the sky.\n")
   })
 }
+
+fn unfinished_refusal(file: Str, place: Str) -> CommandResult {
+  advice = "Leave out --level and --town to resume it. Typing restart there gives it up."
+  CommandResult {
+    exit_code: 2,
+    stderr: "bark: {file} holds an unfinished game at {place}. {advice}\n",
+  }
+}
+
+test "running the same command after next is refused, until that town is won" with scenarios {
+  set_time_limit(120s)
+  with_game(() => {
+    _ = transcript("--level 3 --town 1193 --save game.save", "next; f; e k")
+    before = read_file("game.save")
+    expect run_command("--level 3 --save game.save", input: "wait\n")
+      == unfinished_refusal("game.save", "level 4, town 1193")
+    expect read_file("game.save") == before
+
+    expect gist("--save game.save", "d o; c n p; b m; r; R") == """
+      Level 4 of 5: Crosstalk (town 1193)
+      Beat 2: E and K bark, warning D, J, O and P.
+      Barks: 3, par 11
+      Beat 3: D and O bark, warning C, N, S and T.
+      Barks: 5, par 11
+      Beat 4: C, N and P bark, warning B, H, M and U. Calls collide at I!
+      Barks: 8, par 11
+      Beat 5: B and M bark, warning A, G, I and R.
+      Barks: 10, par 11
+      Beat 6: R barks, warning L and Q.
+      Barks: 11, par 11
+      This win earns 3 stars.
+      """
+
+    expect transcript("--town 10 --save game.save", "d; c; g; s; q").ends_with("""
+      Level 1, town 10: 3 stars
+      Level 4, town 1193: 3 stars
+      Total: 6 stars
+      Keep an eye on the sky.\n
+      """)
+  })
+}
