@@ -4,9 +4,11 @@
 import cli
 import io
 import system
+import ./alarm { is_safe }
+import ./game { Game }
 import ./narration { introduction }
 import ./picture { Look }
-import ./puzzle { Level }
+import ./puzzle { Level, generate }
 import ./save_file { SaveError, SaveFile }
 import ./scorecard { Address }
 import ./session { Save, Session }
@@ -47,7 +49,20 @@ fn start(options: Options, saved: Save?) -> Session {
     if asked == kept.place { identical(result.save(), kept) }
   }
 
-  // Nor is an option ever passed over in favor of the save.
+  // The harm: whatever the options, I lose a star, my help or a beat of an unfinished game.
+  claim if succeeds and saved is some(kept) { identical(result.save().card, kept.card) }
+  claim if succeeds and saved is some(kept) {
+    every played: Game {
+      if identical(played.puzzle, generate(kept.place.level, kept.place.town_number))
+          and identical(played.alarm.beats, kept.beats)
+          and kept.beats.size > 0
+          and not is_safe(played.alarm) {
+        identical(result.save(), kept)
+      }
+    }
+  }
+
+  // No option is ever passed over in favor of the save.
   claim if succeeds and options.level is some(asked) { result.save().place.level == asked }
   claim if succeeds and options.town is some(asked) { result.save().place.town_number == asked }
 

@@ -4,7 +4,7 @@ import server/scenarios {
   CommandResult, becomes_true, read_file, run_command, set_disk_fault, start_command, write_file,
 }
 import ./model { spelled_out }
-import ./puzzle { generate, last_level }
+import ./puzzle { last_level }
 import ./town { name }
 
 fn with_game(scene: fn()) { scenarios.run(main, autostart: false, scene) }
@@ -661,5 +661,36 @@ test "running the same command after next is refused, until that town is won" wi
       Total: 6 stars
       Keep an eye on the sky.\n
       """)
+  })
+}
+
+test "no options cost me a star, my help or an unfinished game" with scenarios {
+  set_time_limit(120s)
+  (lines, is_unfinished) = each(
+    ("map", false),
+    ("d; undo", false),
+    ("d; c; g", false),
+    ("wait; wait; wait; restart", false),
+    ("d", true),
+    ("wait", true),
+    ("wait; wait; wait", true),
+    ("d; c; g; undo", true),
+  )
+  level = each("", "--level 1", "--level 2")
+  town = each("", "--town 10", "--town 9")
+  with_game(() => {
+    _ = transcript("--town 9 --save game", "hint; h; e; d f; new; {lines}")
+    before = saved_text()
+    run = run_command("{level} {town} --save game")
+    is_elsewhere = level == "--level 2" or town == "--town 9"
+    if is_elsewhere and is_unfinished {
+      expect run == unfinished_refusal("game", "level 1, town 10")
+    } else {
+      expect run.exit_code == 0 and run.stdout.contains("Take Turns (town 10)") != is_elsewhere
+    }
+
+    expect (saved_text() == before) == (is_unfinished or not is_elsewhere)
+    (_, some(card)) = before.cut_text(`"card":`) else panic("a save has a scorecard")
+    expect saved_text().ends_with(card)
   })
 }
