@@ -27,6 +27,8 @@ None.
 15. A shortcut whose dog is listed as Ready changes nothing. Any other leaves me with the same game,
     stars and save as its word would.
 16. Options that all match my saved place never cost me a beat.
+17. Starting the game, with any options, never costs me a star or a beat of an unfinished game, and
+    never forgets help.
 
 ## Other rules that a player would notice
 - A bark carries to the six mounds around the barker, unless a ridge is in between.
@@ -58,7 +60,11 @@ None.
 - Without `--save` nothing is written, and stars and help last for the sitting.
 - A save keeps stars, help and my place, and is up to date before each reply is printed. Play
   resumes there, even in a game that's over, if each of `--level` and `--town` that I give matches
-  it. If one doesn't, or there's no save yet, a missing level is 1 and a missing town is random.
+  it.
+- A game is unfinished if it has a beat, even a silent one, and isn't won, so a lost game is. If an
+  option doesn't match an unfinished game, the save is refused and left untouched. If it doesn't
+  match any other game, or there's no save yet, a missing level is 1 and a missing town is random.
+- `new` and `next` leave a town at any time, even an unfinished one.
 - A save is refused, and left untouched, if it can't be read, isn't whole, holds beats that the
   rules don't allow, or is in use by another game. That goes even if I ask for another town.
 - A symbolic link to a save counts as that save, and stays a link.

@@ -46,9 +46,13 @@ only 1 once `hint` or `answer` has helped in that town. `scores` lists each town
 
 `--save FILE` keeps stars, help and the game so far, as JSON. Play resumes from it whenever each of
 `--level` and `--town` that you give matches the saved place, so `--level 3` alone resumes a level 3
-game. Otherwise a missing level is 1, and a missing town is random. An empty FILE.lock beside the
-save lets in one game at a time. It stays there afterward, and can be deleted when no game is
-running.
+game. If an option doesn't match, and the saved game has a beat and isn't won, the game refuses to
+start and exits with 2. Leave out `--level` and `--town` to resume that game, and type `restart`
+there to give it up, or `new` or `next` to move on. Otherwise play starts afresh, where a missing
+level is 1 and a missing town is random.
+
+An empty FILE.lock beside the save lets in one game at a time. It stays there afterward, and can be
+deleted when no game is running.
 
 ## How sure is it?
 **Proved,** for any town and any way of playing:

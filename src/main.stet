@@ -70,7 +70,9 @@ fn start(options: Options, saved: Save?) -> Session {
   town_number = options.town else u32(1 + Random.below(random_towns))
   save = saved else return Session.new(level, town_number, look())
   var session = Session.resume(save, look()) else fail SaveError.illegal_beats
-  if not options.matches(save.place) { _ = session.move_to(level, town_number) }
+  if options.matches(save.place) { return session }
+  if session.is_unfinished() { fail SaveError.unfinished(save.place) }
+  _ = session.move_to(level, town_number)
   session
 }
 

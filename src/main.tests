@@ -119,7 +119,8 @@ test "options that all match my place resume it, and leave the save as it was" w
   })
 }
 
-test "an option that doesn't match starts a town afresh, and it becomes my place" with scenarios {
+test "after a restart, an option that doesn't match starts afresh, and it becomes my place"
+    with scenarios {
   (options, heading) = each(
     ("--level 2 --town 9", "Second Wind (town 9)"),
     ("--level 1 --town 10", "Take Turns (town 10)"),
@@ -128,7 +129,7 @@ test "an option that doesn't match starts a town afresh, and it becomes my place
     ("--level 3", "The Long Way Round (town "),
   )
   with_game(() => {
-    _ = run_command("--level 2 --town 10 --save game", input: "l\n")
+    _ = run_command("--level 2 --town 10 --save game", input: "l\nrestart\n")
     opening = run_command("{options} --save game").stdout
     expect opening.contains("Barks: 0,") and not opening.contains("Second Wind (town 10)")
     expect opening.contains(heading)
@@ -440,6 +441,10 @@ test "sittings played by shortcuts are resumed by the level or the town alone" w
       Level 3, town 86: 3 stars
       Total: 3 stars
       """
+
+    expect run_command("--town 10 --save game.save", input: "d\nc\ng\ns\nq\n")
+      == unfinished_refusal("game.save", "level 3, town 86")
+    _ = gist("--save game.save", "restart")
 
     expect gist("--town 10 --save game.save", "d; c; g; s; q") == """
       Level 1 of 5: Take Turns (town 10)

@@ -47,6 +47,11 @@ pub fn Session.resume(save: Save, look: Look = :plain) -> Session? {
   Session { level, town_number, game, look, card: save.card }
 }
 
+// A lost game is unfinished too, since its beats can be taken back.
+pub fn Session.is_unfinished(self) -> Bool {
+  not @game.alarm.beats.is_empty() and @game.outcome() is not :saved
+}
+
 pub fn Session.opening(self) -> Text {
   taught = lesson(@level)
   heading = "Level {@level} of {last_level}: {taught.title} (town {@town_number})"
