@@ -38,26 +38,29 @@ fn look() -> Look {
   if Terminal.is_terminal(:output) and not is_unwanted { :colored } else { :plain }
 }
 
+// Each option that's given names the saved place.
+spec fn asks_for(options: Options, place: Address) -> Bool {
+  (options.level else place.level) == place.level
+    and (options.town else place.town_number) == place.town_number
+}
+
 fn start(options: Options, saved: Save?) -> Session {
   // Options that all match my saved place never cost me a beat, a star or my place.
-  claim if succeeds and saved is some(kept) {
-    asked = Address {
-      level: options.level else kept.place.level,
-      town_number: options.town else kept.place.town_number,
-    }
-
-    if asked == kept.place { identical(result.save(), kept) }
+  claim if succeeds and saved is some(kept) and asks_for(options, kept.place) {
+    identical(result.save(), kept)
   }
 
-  // The harm: whatever the options, I lose a star, my help or a beat of an unfinished game.
+  // Whatever the options, I never lose a star, my help or a beat of an unfinished game.
   claim if succeeds and saved is some(kept) { identical(result.save().card, kept.card) }
-  claim if succeeds and saved is some(kept) {
+  claim if saved is some(kept) {
     every played: Game {
       if identical(played.puzzle, generate(kept.place.level, kept.place.town_number))
-          and identical(played.alarm.beats, kept.beats)
-          and kept.beats.size > 0
-          and not is_safe(played.alarm) {
-        identical(result.save(), kept)
+          and identical(played.alarm.beats, kept.beats) {
+        is_unfinished = kept.beats.size > 0 and not is_safe(played.alarm)
+
+        // That's the only reason to refuse a save that a game could have written.
+        fails == (is_unfinished and not asks_for(options, kept.place))
+          and if succeeds and is_unfinished { identical(result.save(), kept) }
       }
     }
   }
@@ -85,6 +88,10 @@ fn show(text: Str, session: Session, edit file: SaveFile?) -> Bool {
 }
 
 fn play(options: Options) {
+  // If the game refuses to start, nothing is printed and the save isn't written.
+  claim before Console.print(_) { start returned _ }
+  claim before SaveFile.keep(_, _) { start returned _ }
+
   var file: SaveFile? = none, saved: Save? = none
   if options.save is some(name) { (file, saved) = SaveFile.open(name.path()) }
   var session = start(options, saved)

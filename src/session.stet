@@ -60,7 +60,7 @@ pub fn Session.opening(self) -> Text {
 
 // Says what a line means in this game.
 pub fn Session.read(self, line: Str) -> Command {
-  // The harm: I type the letter of a dog that can bark, and it's taken for a command.
+  // The harm: the letter of a dog that can bark is never taken for a command.
   spec typed = line.trim()
   claim if typed.size == 1 and dog_named(typed[0]) is some(dog) {
     if @game.outcome() is :playing and @game.alarm.refusal(dog) is none { result is not :word(_) }
