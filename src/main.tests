@@ -699,3 +699,37 @@ test "no options cost me a star, my help or an unfinished game" with scenarios {
     expect saved_text().ends_with(card)
   })
 }
+
+const hint_price = "After a hint, a win in this town earns only 1 star."
+
+test "a loss that suggests a hint gives its price" with scenarios {
+  with_game(() => {
+    printed = transcript("--level 1 --town 10", "wait; wait; wait; hint; restart; d; c; g")
+    expect printed.contains("\nType undo, restart or hint.\n{hint_price}\nThe town can't be saved")
+    expect printed.contains("Barks: 3, par 3") and printed.contains("This win earns 1 star.")
+  })
+}
+
+test "a town that's out of breath gives the price too, each time that it's asked" with scenarios {
+  with_game(() => {
+    printed = transcript("--level 1 --town 144", "h; d e i; ; w; hint; r; h; d i; f")
+    stuck = "Every warned dog is out of breath. Type undo, restart or hint.\n{hint_price}\n"
+    expect printed.contains("Barks: 4, par 4\n{stuck}{stuck}\n")
+    expect printed.contains("""
+      The hawk lands, and B, C, F and G never got the warning.
+      Type undo, restart or hint.
+      {hint_price}
+      The town can't be saved from here. Undo 2 beats, and it can.
+      """)
+    expect printed.count(hint_price) == 3 and printed.contains("This win earns 1 star.")
+  })
+}
+
+test "a beat that's tried after a loss gives the price again" with scenarios {
+  with_game(() => {
+    printed = transcript("--level 1 --town 19", "w; w; w; w; u; r; h; d; e; w; m;   s ; u; q")
+    lost = "The hawk lands, and A, B, C, D, E, F, G and I never got the warning."
+    expect printed.contains("{lost}\nType undo, restart or hint.\n{hint_price}\n".repeat(2))
+    expect printed.count(hint_price) == 2 and printed.contains("This win earns 3 stars.")
+  })
+}
