@@ -1,4 +1,6 @@
 import random
+import ./command { Word }
+import ./game { Outcome }
 import ./map_reading { expect_true_map }
 import ./model { Model, spelled_out }
 import ./puzzle { Puzzle }
@@ -230,6 +232,29 @@ test "in any position, a shortcut is refused if its dog is listed, and otherwise
     _ = winner.respond(:bark(beat))
     expect_true_letters(winner)
   }
+}
+
+test "in any position, with or without help, no reply mentions a hint and hides its price" {
+  set_time_limit(120s)
+  var start = Session.new(1, 144), outcomes = Set<Outcome>()
+  if each(false, true) { _ = start.enter("answer") }
+  lines = Word.all.map(word => "{word.name}") + ["", "a", "z", "b b"]
+  for seed in 0..20 {
+    for session in random_game(start, seed) {
+      for text in lines.map(line => (copy session).enter(line)) + [session.opening()] {
+        is_help_with_price = text.contains("a win there earns only 1.")
+        if not text.contains("hint") or is_help_with_price { continue }
+        expect text.count("hint") == 2 and text.ends_with("""
+          Type undo, restart or hint.
+          After a hint, a win in this town earns only 1 star.
+          """)
+        outcomes.add(session.game.outcome())
+      }
+    }
+  }
+
+  // Some of these games ran out of breath, and some were lost.
+  expect outcomes.has(:playing) and outcomes.has(:too_late)
 }
 
 test "a hint gives the next beat, or says how many to undo" {
