@@ -56,6 +56,8 @@ None.
 - A town is its level and number. `answer` is always help there, and so is `hint` unless the game is
   won. A win earns 1 star after help, and otherwise 2, or 3 if it makes par. Only the winning beat's
   reply says so. Each town keeps its best. `undo` and `restart` take back neither stars nor help.
+- Wherever the game says "Type undo, restart or hint.", the next line gives the hint's price, even
+  if I've already had help.
 - `scores` spends no beat, and lists the towns that I've won by level and then number.
 - Without `--save` nothing is written, and stars and help last for the sitting.
 - A save keeps stars, help and my place, and is up to date before each reply is printed. Play

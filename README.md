@@ -26,6 +26,8 @@ Type the letters of the dogs that bark. In town 2, typing `e`, `b c h` and then 
     Hawk          ~v~  TOWN   0 beats left, 8 of 9 warned
     Barks: 6, par 4
     The hawk lands, and G never got the warning.
+    Type undo, restart or hint.
+    After a hint, a win in this town earns only 1 star.
 
 A line joins dogs that hear each other, `^^` is a ridge, and a digit counts a dog's barks left.
 `[A2]` is warned, `(a2)` isn't, `!A2!` has just been, and `>a2<` is where calls collided.

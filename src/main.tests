@@ -25,7 +25,7 @@ const readme: [u8] = embed "../README.md"
 test "README.md's example is what the game prints" with scenarios {
   with_game(() => {
     printed = run_command("--level 1 --town 2", input: "e\nb c h\nd f\n").stdout
-    last_scene = printed.lines().last_items(15)[..14]
+    last_scene = printed.lines().last_items(16)
     indented = last_scene.map(line => if line.is_empty() { "" } else { "    {line}" })
     expect readme.contains("goes wrong:\n\n{indented.join("\n")}\n\n")
   })

@@ -90,6 +90,11 @@ fn hawk_track(game: Game) -> Text {
   "Hawk {track}   {beats(game.beats_left())} left, {warned} of {everyone.size} warned"
 }
 
+const ways_out = """
+  Type undo, restart or hint.
+  After a hint, a win in this town earns only 1 star.
+  """
+
 // Asks for the next beat, or says how the game ended. Only the winning beat has `earned` anything.
 pub fn prompt(game: Game, earned: Stars? = none) -> Text {
   alarm = game.alarm
@@ -97,14 +102,11 @@ pub fn prompt(game: Game, earned: Stars? = none) -> Text {
     :saved => victory(earned)
     :too_late => {
       unwarned = alarm.town.everyone().filter(dog => not alarm.is_warned(dog))
-      "The hawk lands, and {listed(unwarned)} never got the warning.\nType undo, restart or hint."
+      "The hawk lands, and {listed(unwarned)} never got the warning.\n{ways_out}"
     }
     :playing => {
       ready = game.ready()
-      if ready.is_empty() {
-        return "Every warned dog is out of breath. Type undo, restart or hint."
-      }
-
+      if ready.is_empty() { return "Every warned dog is out of breath. {ways_out}" }
       "Who barks on beat {alarm.beats.size + 1}? Ready: {ready.map(dog => "{name(dog)}").join(" ")}"
     }
   }

@@ -44,7 +44,11 @@ test "a win" {
 }
 
 test "a loss names those who were left out, and allows no more beats" {
-  lost = "The hawk lands, and D, E and F never got the warning.\nType undo, restart or hint."
+  lost = """
+    The hawk lands, and D, E and F never got the warning.
+    Type undo, restart or hint.
+    After a hint, a win in this town earns only 1 star.
+    """
   expect answer_to(["a", "wait", "wait"]).ends_with(lost)
   expect answer_to(["a", "wait", "wait", "b"]) == lost
 }
@@ -56,6 +60,7 @@ test "a town that's out of breath with a beat to go says so, and the hint agrees
     1 beat left, 5 of 6 warned
     Barks: 3, par 3
     Every warned dog is out of breath. Type undo, restart or hint.
+    After a hint, a win in this town earns only 1 star.
     """)
   expect follow_hints(edit session) == ["undo", "B", "C"]
 }
