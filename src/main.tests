@@ -733,3 +733,16 @@ test "a beat that's tried after a loss gives the price again" with scenarios {
     expect printed.count(hint_price) == 2 and printed.contains("This win earns 3 stars.")
   })
 }
+
+test "hint is the command even while its dogs are ready, and help says what to type"
+    with scenarios {
+  set_time_limit(120s)
+  (line, stars) = each(("hint; H I N T", "1 star"), ("h i n t", "3 stars"))
+  with_game(() => {
+    printed = transcript("--level 4 --town 1733", "help; o; {line}; c r; b q; l")
+    expect printed.contains("Beat 2: H, I, N and T bark,")
+    expect printed.contains("This win earns {stars}.")
+    expect printed.contains("A command's word wins") and printed.contains("h i n t")
+    expect readme.contains("A command's word wins") and readme.contains("`h i n t`")
+  })
+}
