@@ -1,4 +1,4 @@
-import ./narration { listed }
+import ./narration { help, listed }
 import ./samples { beat }
 import ./town { name }
 
@@ -51,4 +51,13 @@ test "among several words, a dog only barks if its letter stands alone" (
   word = spelling.map(dog => "{name(dog)}").join("")
   command = parse(if is_first { "{word} {names}" } else { "{names} {word}" })
   expect command == if word == "AND" { :bark(named) } else { :unknown }
+}
+
+test "each word that wins over its dogs is named by help, and spaces make those dogs bark" {
+  words: List<Text> = Word.all.map(word => "{word.name}") + ["exit"]
+  word = words[each(0..words.size)]
+  dogs = beat(word)
+  expect parse(each("{word}", word.upper_ascii()), dogs.keys()) is :word(_)
+  expect help().words().has(word)
+  expect parse(dogs.map(dog => "{name(dog).lower_ascii()}").join(" "), dogs.keys()) == :bark(dogs)
 }
