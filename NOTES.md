@@ -36,13 +36,12 @@ None.
   can't bark, and still has to be warned.
 - Barks that reach a dog who was already warned aren't a collision.
 - The map marks the latest beat's collisions, and those barks that reached a dog who needed one.
-- A command's word wins over dogs that spell it: `map` shows the map, and `m a p` makes three bark.
-  `?` means `help`, and `exit` means `quit`.
+- `?` means `help`.
 - A shortcut is its lowercase letter with only spaces or tabs around it, so `M` and `m,` are the
   dog. While that dog is listed as Ready, the whole reply is one line that names the capital and the
   word. Otherwise it's the word's reply, as it always is once the game is won or lost.
-- Any other word that's alone on a line is dogs run together, as `bd` is. So a misspelled command
-  plays a beat if all of its letters are ready.
+- A word that's alone on a line and isn't a command is dogs run together, as `bd` is. So a
+  misspelled command plays a beat if all of its letters are ready.
 - In a line of several words, each is one dog's letter or `and`, so `B, C and H` can be typed as a
   hint prints it. Any other word gets the line refused, as in `d bark` or `bc h`.
 - A line that names a dog twice is refused. A blank line repeats the question, and spends no beat.

@@ -33,8 +33,12 @@ A line joins dogs that hear each other, `^^` is a ridge, and a digit counts a do
 `[A2]` is warned, `(a2)` isn't, `!A2!` has just been, and `>a2<` is where calls collided.
 
 The other commands are `wait`, `undo`, `restart`, `hint`, `answer`, `map`, `scores`, `new`, `next`,
-`help` and `quit`. Six have a shortcut, typed in lowercase and alone on a line: `u` for `undo`, `r`
-for `restart`, `w` for `wait`, `m` for `map`, `s` for `scores` and `q` for `quit`. Larger towns have
+`help` and `quit` (or `exit`). Dogs may be run together, as in `bd`. A command's word wins over dogs
+that spell it, even in capitals, so `hint` is always a hint. Type `h i n t` to make those four dogs
+bark.
+
+Six commands have a shortcut, typed in lowercase and alone on a line: `u` for `undo`, `r` for
+`restart`, `w` for `wait`, `m` for `map`, `s` for `scores` and `q` for `quit`. Larger towns have
 dogs with those letters. While a dog is listed as Ready, the shortcut with its letter is refused and
 changes nothing, so type the capital or the word: `Q` makes Q bark, and `quit` quits. A shortcut
 acts as its word whenever that dog isn't listed, so always once the game is won or lost.

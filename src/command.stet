@@ -13,7 +13,7 @@ pub table Word | shortcut: Str? | meaning: Str {
   new          | none           | "play another town at this level"
   next         | none           | "go on to the next level"
   help         | none           | "show the rules and this list"
-  quit         | "q"            | "leave the game"
+  quit         | "q"            | "leave the game, as exit does too"
 }
 
 pub type Command =

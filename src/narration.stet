@@ -26,7 +26,10 @@ const rules = """
     you in a town, a win there earns only 1. Each town keeps its best.
   """
 
-const shortcut_note = """
+const typing_notes = """
+  A command's word wins over dogs that spell it, even in capitals, so hint is
+  always a hint. Type h i n t to make those four dogs bark.
+
   A shortcut is a lowercase letter alone on a line. While the dog with that
   letter is listed as Ready, the shortcut is refused and changes nothing. Type
   the word or the capital: map shows the map, and M makes M bark.
@@ -38,7 +41,7 @@ pub fn help() -> Text {
     text.add("  {word.name.pad_end(7)} {word.shortcut else " "}  {word.meaning}\n")
   }
 
-  "{text}\n{shortcut_note}\n\n{legend}"
+  "{text}\n{typing_notes}\n\n{legend}"
 }
 
 // Returns "A", "A and B" or "A, B and C".
