@@ -50,6 +50,9 @@ set.
 Par is the fewest barks that save the town in time. A win earns 2 stars, or 3 if it makes par, but
 only 1 once `hint` or `answer` has helped in that town. `scores` lists each town's best.
 
+Two numbers can give the same map, as towns 238 and 6375 do at level 1. Each number is still its own
+town, with its own stars and help, so `answer` in one doesn't count as help in the other.
+
 `--save FILE` keeps stars, help and the game so far, as JSON. Play resumes from it whenever each of
 `--level` and `--town` that you give matches the saved place, so `--level 3` alone resumes a level 3
 game. If an option doesn't match, and the saved game has a beat and isn't won, the game refuses to

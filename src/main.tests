@@ -746,3 +746,16 @@ test "hint is the command even while its dogs are ready, and help says what to t
     expect readme.contains("A command's word wins") and readme.contains("`h i n t`")
   })
 }
+
+test "two numbers with the same map each have their own stars and help" with scenarios {
+  with_game(() => {
+    helped = transcript("--level 1 --town 238 --save game", "answer; d; a e; b")
+    expect helped.contains("This win earns 1 star.")
+
+    twin = transcript("--level 1 --town 6375 --save game", "d; a e; b; scores")
+    expect twin.starts_with(helped.cut_text("One way").0.replace("(town 238)", "(town 6375)"))
+    expect twin.ends_with(
+      "Level 1, town 238: 1 star\nLevel 1, town 6375: 3 stars\nTotal: 4 stars\n"
+    )
+  })
+}
