@@ -32,7 +32,8 @@ const typing_notes = """
 
   A shortcut is a lowercase letter alone on a line. While the dog with that
   letter is listed as Ready, the shortcut is refused and changes nothing. Type
-  the word or the capital: map shows the map, and M makes M bark.
+  the word or the capital: map shows the map, and M makes M bark. Otherwise a
+  shortcut acts as its word, as it always does once the game is won or lost.
   """
 
 pub fn help() -> Text {

@@ -444,6 +444,7 @@ test "help shows each shortcut beside its word, and how to make its dog bark" {
   expect rows.has(each("undo u", "restart r", "wait w", "map m", "scores s", "quit q"))
   expect text.contains("M makes M bark")
   expect text.contains("listed as Ready, the shortcut is refused and changes nothing")
+  expect text.contains("acts as its word, as it always does once the game is won or lost")
 }
 
 test "a sitting that's resumed from its save before every line goes just as an unbroken one does" (
