@@ -62,10 +62,16 @@ pub fn parse(line: Str, ready: [DogId] = []) -> Command {
   if names.all(name => name.size == 1) { barkers(names.join("")) } else { :unknown }
 }
 
+fn are_both(word: Word, shortcut: Str, spelling: Str) -> Bool {
+  parse(shortcut) == :word(word) and parse(spelling) == :word(word)
+}
+
 // Unless its dog is ready, a shortcut gives the very command that its word does.
-claim parse("u") == parse("undo")
-claim parse("r") == parse("restart")
-claim parse("w") == parse("wait")
-claim parse("m") == parse("map")
-claim parse("s") == parse("scores")
-claim parse("q") == parse("quit")
+const shortcuts_are_their_words = are_both(:undo, "u", "undo")
+  and are_both(:restart, "r", "restart")
+  and are_both(:wait, "w", "wait")
+  and are_both(:map, "m", "map")
+  and are_both(:scores, "s", "scores")
+  and are_both(:quit, "q", "quit")
+
+claim shortcuts_are_their_words

@@ -27,7 +27,13 @@ pub data Town { dogs: List<Dog>, ridges: List<Ridge>, lookout: DogId }
 pub fn name(dog: DogId) -> Char { Char(u8(dog) + 'A') }
 
 // Returns the dog that a letter names, in either case.
-pub fn dog_named(letter: u8) -> DogId? { DogId.of(Int(letter.lower_ascii()) - 'a') }
+pub fn dog_named(letter: u8) -> DogId? {
+  claim every dog: DogId {
+    (result == dog) == (Int(letter) - dog == 'a' or Int(letter) - dog == 'A')
+  }
+
+  DogId.of(Int(letter.lower_ascii()) - 'a')
+}
 
 pub fn Spot.is_next_to(self, other: Spot) -> Bool {
   across = (@x - other.x).abs()
