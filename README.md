@@ -85,12 +85,17 @@ deleted when no game is running.
 - A save's beats are allowed exactly when a game in its town could have had them.
 - If the game starts from a save, and each option that you give matches it, you're back in your town
   with every beat, star and help.
+- Whatever the options, play starts with all of the save's stars and help, and in its game if that's
+  unfinished. A save that a game could have written is refused, once it has been read, exactly when
+  its game is unfinished and an option doesn't match. The game is then neither shown nor saved.
 - Play starts with the level and town number that you ask for. That a fresh start has the right map
   for them is only tested.
-- `u`, `r`, `w`, `m`, `s` and `q`, with nothing around them, are read just as their words are.
+- `u`, `r`, `w`, `m`, `s` and `q`, with nothing around them, are refused while their dog can bark,
+  and are otherwise read just as their words are. That refusal changes nothing in the game, its
+  stars or its help. No letter of a dog that can bark is ever read as a command.
 
 The proofs leave out the save file, the printed text, and the reading of options and of any other
-line. Nor do they rule out a crash, an endless wait or a refusal to start.
+line. Nor do they rule out a crash, an endless wait or another refusal to start.
 
 **Checked on every call:** that the town can be saved in time at par, and that a hint's beat is
 allowed and begins a win. Whenever the game finds a schedule, it plays it through by the rules, and
@@ -106,14 +111,17 @@ schedules that passed.
 - The map and the lines under it, which are read back and compared with a model of the rules.
 - That `answer` shows a win at par, and that a hint names the right dogs. The tests type the lists
   back in as they're printed, even where a lone dog shares a shortcut's letter.
-- That a shortcut, with or without spaces around it, prints and saves just what its word does.
+- That a shortcut, with or without spaces around it, prints its one line and doesn't quit while its
+  dog is listed as Ready, and otherwise prints and saves just what its word does.
+- That the game gives a hint's price wherever it suggests one, and that a command's word wins over
+  dogs that spell it.
 - That the save file carries your stars, help and place to the next sitting. It's written before
   each reply, so after a kill, a power cut or a failing disk it holds the last position shown or the
   next. Those are simulated, and the built game is also killed for real.
-- That a damaged save, or one that's in use, is refused and left alone. The file has no checksum, so
-  an edit that leaves a valid save isn't noticed.
-- That an option that doesn't match the save starts a town afresh and keeps your stars and help, and
-  that a missing level is then 1 and a missing town random.
+- That a damaged save, or one that's in use, is refused, and that any refused file is left alone.
+  The file has no checksum, so an edit that leaves a valid save isn't noticed.
+- That an option that doesn't match a won game, or one with no beats, starts a town afresh, and that
+  a missing level is then 1 and a missing town random.
 - Reading commands and options, the list of scores, color, exit codes and all other text.
 
 ## The code
