@@ -9,12 +9,57 @@ import ./town { name }
 
 fn with_game(scene: fn()) { scenarios.run(main, autostart: false, scene) }
 
+// Tests write the lines that are typed with "; " between them, as in "d; c h; undo". So "d; ; c"
+// has a blank line, and "" has no lines at all.
+fn keystrokes(lines: Str) -> Text {
+  if lines.is_empty() { "" } else { "{lines.replace("; ", "\n")}\n" }
+}
+
+fn run_game(options: Str, lines: Str = "") -> CommandResult {
+  run_command(options, input: keystrokes(lines))
+}
+
+// Returns all that's printed in a sitting, which has to end without an error.
+fn transcript(options: Str, lines: Str) -> Text {
+  run = run_game(options, lines)
+  expect run.exit_code == 0 and run.stderr == ""
+  run.stdout
+}
+
+// Headings, beats, counts of barks, stars and hints begin with these.
+const gist_prefixes: [Str] = [
+  "Level ", "Beat ", "Barks: ", "This win ", "Total: ", "Try ", "The town ",
+]
+
+// Returns just the lines of the transcript that tell how the sitting went.
+fn gist(options: Str, lines: Str) -> Text {
+  printed = transcript(options, lines)
+  printed.lines().filter(line => gist_prefixes.any(prefix => line.starts_with(prefix))).join("\n")
+}
+
+// Par in this town is "d; c; g".
+const town_10_with_save = "--level 1 --town 10 --save game"
+
+// What `--save game` has written.
+fn saved_text() -> Text { read_file("game") else panic("there's a save") }
+
+fn refusal(file: Str, reason: Str) -> CommandResult {
+  CommandResult { exit_code: 2, stderr: "bark: {file} {reason}\n" }
+}
+
+fn unfinished_at(address: Str) -> Text {
+  advice = "Leave out --level and --town to resume it. Typing restart there gives it up."
+  "holds an unfinished game at {address}. {advice}"
+}
+
 test "typing the schedule that set the hawk's arrival wins on the last beat" with scenarios {
   level = Level(each(1..=last_level))
   solution = generate(level, 3).solution
-  lines = solution.beats.map(beat => beat.map(dog => "{name(dog)}").join(" "))
+  lines = solution.beats.map(beat => beat.map(dog => "{name(dog)}").join(" ")).join("; ")
   with_game(() => {
-    run = run_command("--level {level} --town 3", input: lines.join("\r\n"))
+    // These lines end as on Windows, and the last has no ending at all.
+    input = keystrokes(lines).trim_end().replace("\n", "\r\n")
+    run = run_command("--level {level} --town 3", input)
     expect run.exit_code == 0 and run.stderr == ""
     expect run.stdout.count("0 beats left") == 1 and run.stdout.count("Everyone is safe!") == 1
   })
@@ -24,7 +69,7 @@ const readme: [u8] = embed "../README.md"
 
 test "README.md's example is what the game prints" with scenarios {
   with_game(() => {
-    printed = run_command("--level 1 --town 2", input: "e\nb c h\nd f\n").stdout
+    printed = run_game("--level 1 --town 2", "e; b c h; d f").stdout
     last_scene = printed.lines().last_items(16)
     indented = last_scene.map(line => if line.is_empty() { "" } else { "    {line}" })
     expect readme.contains("goes wrong:\n\n{indented.join("\n")}\n\n")
@@ -34,23 +79,23 @@ test "README.md's example is what the game prints" with scenarios {
 test "quit stops reading" with scenarios {
   line = each("quit", "exit", "q")
   with_game(() => {
-    run = run_command("--town 3", input: "{line}\nhelp\n")
+    run = run_game("--town 3", "{line}; help")
     expect run.exit_code == 0 and run.stdout.ends_with("Keep an eye on the sky.\n")
   })
 }
 
 test "a random town's number brings it back" with scenarios {
   with_game(() => {
-    first = run_command("").stdout
+    first = run_game("").stdout
     (_, some(rest)) = first.cut_text("(town ") else panic("the town's number isn't shown")
-    expect run_command("--town {rest.cut(')').0}").stdout == first
+    expect run_game("--town {rest.cut(')').0}").stdout == first
   })
 }
 
 test "a wrong option is refused" with scenarios {
   arguments = each("--level 0", "--level 6", "--town -1", "--town 4294967296", "extra")
   with_game(() => {
-    run = run_command(arguments)
+    run = run_game(arguments)
     expect run.exit_code == 2 and run.stdout == ""
   })
 }
@@ -58,14 +103,14 @@ test "a wrong option is refused" with scenarios {
 test "a terminal gets an answer as each line is typed, and only a terminal gets color"
     with scenarios {
   with_game(() => {
-    expect not run_command("").stdout.contains("\u{1b}")
+    expect not run_game("").stdout.contains("\u{1b}")
 
     game = start_command("", has_terminal: true)
     expect becomes_true(1s, () => game.terminal_output().contains("Who barks on beat 1?"))
-    game.type_text("wait\n")
+    game.type_text(keystrokes("wait"))
     expect becomes_true(1s, () => game.terminal_output().contains("Who barks on beat 2?"))
     expect game.terminal_output().contains("\u{1b}[32m[")
-    game.type_text("quit\n")
+    game.type_text(keystrokes("quit"))
     expect game.wait_for_exit(1s) == 0
   })
 }
@@ -80,7 +125,7 @@ test "a terminal gets no color if NO_COLOR has a value, or if it's dumb" with sc
   )
   with_game(() => {
     game = start_command("{variables} --town 2", has_terminal: true)
-    game.type_text("e\nundo\nrestart\nmap\nnew\nnext\nquit\n")
+    game.type_text(keystrokes("e; undo; restart; map; new; next; quit"))
     expect game.wait_for_exit(1s) == 0
 
     // Each command but the last draws a map, and so does the opening.
@@ -90,30 +135,26 @@ test "a terminal gets no color if NO_COLOR has a value, or if it's dumb" with sc
   })
 }
 
-// Par in this town is d, c, g.
-const town_10 = "--level 1 --town 10 --save game"
-
-fn saved_text() -> Text { read_file("game") else panic("there's a save") }
-
 test "a new save starts play as usual, and it resumes at what map would show" with scenarios {
-  lines = each("", "d\nc h\n", "d\nc\ng\n", "wait\nwait\nwait\n")
+  lines = each("", "d; c h", "d; c; g", "wait; wait; wait")
   options = each("", "--level 1", "--town 10", "--level 1 --town 10")
   with_game(() => {
-    unsaved = run_command("--town 10", input: lines)
-    expect run_command(town_10, input: lines) == unsaved
+    unsaved = run_game("--town 10", lines)
+    expect run_game(town_10_with_save, lines) == unsaved
 
     heading = unsaved.stdout.cut_text("\n\n    ").0
-    map = run_command("--town 10", input: "{lines}map\n").stdout.trim_prefix(unsaved.stdout)
-    expect run_command("{options} --save game") == CommandResult { stdout: "{heading}\n{map}" }
+    then_map = if lines.is_empty() { "map" } else { "{lines}; map" }
+    map = transcript("--town 10", then_map).trim_prefix(unsaved.stdout)
+    expect run_game("{options} --save game") == CommandResult { stdout: "{heading}\n{map}" }
   })
 }
 
 test "options that all match my place resume it, and leave the save as it was" with scenarios {
   options = each("--level 2", "--town 10", "--level 2 --town 10")
   with_game(() => {
-    _ = run_command(town_10, input: "hint\nd\nc\ng\nnext\nwait\n")
+    _ = run_game(town_10_with_save, "hint; d; c; g; next; wait")
     before = saved_text()
-    opening = run_command("{options} --save game").stdout
+    opening = run_game("{options} --save game").stdout
     expect opening.contains("Second Wind (town 10)") and opening.contains("Who barks on beat 2?")
     expect saved_text() == before
   })
@@ -129,39 +170,33 @@ test "after a restart, an option that doesn't match starts afresh, and it become
     ("--level 3", "The Long Way Round (town "),
   )
   with_game(() => {
-    _ = run_command("--level 2 --town 10 --save game", input: "l\nrestart\n")
-    opening = run_command("{options} --save game").stdout
+    _ = run_game("--level 2 --town 10 --save game", "l; restart")
+    opening = run_game("{options} --save game").stdout
     expect opening.contains("Barks: 0,") and not opening.contains("Second Wind (town 10)")
     expect opening.contains(heading)
     expect opening.contains("(town 10)") == options.contains("--town 10")
-    expect run_command("--save game").stdout == opening
+    expect run_game("--save game").stdout == opening
   })
 }
 
 test "stars and help last for the sitting, and with a save for later ones too" with scenarios {
   (option, star_count) = each(("", "3 stars"), ("--save game", "1 star"))
   with_game(() => {
-    sitting = run_command("--town 9 {option}", input: "h\ne\nd f\nnew\nhint\n")
+    sitting = run_game("--town 9 {option}", "h; e; d f; new; hint")
     expect sitting.stdout.contains("This win earns 3 stars.")
-    expect run_command("--town 11 {option}", input: "scores\n").stdout
-        .contains("Level 1, town 9: 3 stars")
+    expect run_game("--town 11 {option}", "scores").stdout.contains("Level 1, town 9: 3 stars")
       == (option != "")
-    expect run_command("--town 10 {option}", input: "d\nc\ng\n").stdout
-      .contains("This win earns {star_count}.")
+    expect run_game("--town 10 {option}", "d; c; g").stdout.contains("This win earns {star_count}.")
   })
-}
-
-fn refusal(reason: Str) -> CommandResult {
-  CommandResult { exit_code: 2, stderr: "bark: game {reason}\n" }
 }
 
 test "a save that's cut short anywhere, or has more after it, is refused" with scenarios {
   with_game(() => {
-    _ = run_command(town_10, input: "hint\nd\nc\ng\n")
+    _ = run_game(town_10_with_save, "hint; d; c; g")
     whole = saved_text()
     for damaged in List.filled_by(whole.size, size => "{whole[..size]}") + ["{whole}{whole}"] {
       write_file("game", damaged)
-      expect run_command(town_10, input: "d\n") == refusal("isn't a whole save")
+      expect run_game(town_10_with_save, "d") == refusal("game", "isn't a whole save")
       expect saved_text() == damaged
     }
   })
@@ -180,37 +215,37 @@ test "a save that no game could have written is refused, whichever town I ask fo
   )
   options = each("--save game", "--town 9 --save game")
   with_game(() => {
-    _ = run_command(town_10, input: "d\nc\ng\n")
+    _ = run_game(town_10_with_save, "d; c; g")
     damaged = saved_text().replace(good, bad)
     write_file("game", damaged)
-    expect run_command(options) == refusal(reason)
+    expect run_game(options) == refusal("game", reason)
     expect saved_text() == damaged
   })
 }
 
 test "a save that's in use is refused until that game ends, and other saves aren't" with scenarios {
   with_game(() => {
-    first = start_command(town_10)
-    first.type_text("d\n")
+    first = start_command(town_10_with_save)
+    first.type_text(keystrokes("d"))
     expect becomes_true(1s, () => first.stdout().contains("Barks: 1,"))
     before = saved_text()
-    expect run_command("--town 9 --save game") == refusal("is in use by another game")
+    expect run_game("--town 9 --save game") == refusal("game", "is in use by another game")
     expect saved_text() == before
-    expect run_command("--save other").exit_code == 0
+    expect run_game("--save other").exit_code == 0
 
     first.signal(:kill)
     expect first.wait_for_exit(1s) is not none
-    expect run_command("--save game").stdout.contains("Barks: 1,")
+    expect run_game("--save game").stdout.contains("Barks: 1,")
   })
 }
 
 test "a save that can't be written stops the game before the introduction" with scenarios {
   is_new = each(true, false)
   with_game(() => {
-    if not is_new { _ = run_command(town_10, input: "d\n") }
+    if not is_new { _ = run_game(town_10_with_save, "d") }
     before = read_file("game")
     set_disk_fault(:full)
-    run = run_command(town_10)
+    run = run_game(town_10_with_save)
     expect run.exit_code == 2 and run.stdout == "" and run.stderr.contains("game can't be written")
     expect read_file("game") == before
   })
@@ -219,24 +254,15 @@ test "a save that can't be written stops the game before the introduction" with 
 test "if the disk fills up later, no reply is printed that the save lacks" with scenarios {
   line = each("c", "hint", "answer", "undo", "new")
   with_game(() => {
-    game = start_command(town_10)
-    game.type_text("d\n")
+    game = start_command(town_10_with_save)
+    game.type_text(keystrokes("d"))
     expect becomes_true(1s, () => game.stdout().contains("Barks: 1,"))
     (shown, before) = (game.stdout(), saved_text())
     set_disk_fault(:full)
-    game.type_text("{line}\n")
+    game.type_text(keystrokes(line))
     expect game.wait_for_exit(1s) == 2 and game.stderr().contains("game can't be written")
     expect game.stdout() == shown and saved_text() == before
   })
-}
-
-const telling: [Str] = ["Level ", "Beat ", "Barks: ", "This win ", "Total: ", "Try ", "The town "]
-
-// Types the lines, which semicolons separate, and returns those that tell how the sitting went.
-fn gist(options: Str, lines: Str) -> Text {
-  run = run_command(options, input: lines.replace("; ", "\n"))
-  expect run.exit_code == 0 and run.stderr == ""
-  run.stdout.lines().filter(line => telling.any(start => line.starts_with(start))).join("\n")
 }
 
 test "barks that are taken back don't count against par" with scenarios {
@@ -442,8 +468,8 @@ test "sittings played by shortcuts are resumed by the level or the town alone" w
       Total: 3 stars
       """
 
-    expect run_command("--town 10 --save game.save", input: "d\nc\ng\ns\nq\n")
-      == unfinished_refusal("game.save", "level 3, town 86")
+    expect run_game("--town 10 --save game.save", "d; c; g; s; q")
+      == refusal("game.save", unfinished_at("level 3, town 86"))
     _ = gist("--save game.save", "restart")
 
     expect gist("--town 10 --save game.save", "d; c; g; s; q") == """
@@ -466,8 +492,8 @@ test "sittings played by shortcuts are resumed by the level or the town alone" w
 test "a file that isn't a save is left alone, with no lock beside it" with scenarios {
   with_game(() => {
     write_file("shopping.txt", "eggs\nmilk\n")
-    expect run_command("--level 1 --town 10 --save shopping.txt", input: "d\n")
-      == CommandResult { exit_code: 2, stderr: "bark: shopping.txt isn't a whole save\n" }
+    expect run_game("--level 1 --town 10 --save shopping.txt", "d")
+      == refusal("shopping.txt", "isn't a whole save")
     expect read_file("shopping.txt") == "eggs\nmilk\n" and read_file("shopping.txt.lock") is none
   })
 }
@@ -483,29 +509,29 @@ test "whatever stops the game, its save has the last reply shown or the next one
     var saves: List<Text?> = [none]
     for count in 0..=eventful.size {
       name = "after_{count}"
-      _ = run_command("--town 10 --save {name}", input: eventful[..count].join("\n"))
+      _ = run_game("--town 10 --save {name}", eventful[..count].join("; "))
       saves.push(read_file(name))
     }
 
-    run = simulate(() => run_command(town_10, input: eventful.join("\n")))
+    run = simulate(() => run_game(town_10_with_save, eventful.join("; ")))
     shown = run.stdout.lines().count(line => reply_marks.any(mark => line.starts_with(mark)))
     expect saves[shown..].first_items(2).has(read_file("game"))
-    expect run_command("--save game").exit_code == 0
+    expect run_game("--save game").exit_code == 0
   })
 }
 
 test "of games that start at once, each keeps its stars or is refused" with scenarios {
   set_time_limit(120s)
-  wins: [(Str, Str)] = [("9", "h\ne\nd f"), ("10", "d\nc\ng"), ("19", "h\nd\ne")]
+  wins: [(Str, Str)] = [("9", "h; e; d f"), ("10", "d; c; g"), ("19", "h; d; e")]
   with_game(() => {
     runs = simulate(only: [], () => tasks.map(wins, ((town, lines)) => {
-      run_command("--town {town} --save game", input: lines)
+      run_game("--town {town} --save game", lines)
     }))
 
-    scores = run_command("--save game", input: "scores").stdout
+    scores = run_game("--save game", "scores").stdout
     expect runs.any(run => run.exit_code == 0)
     for at, run in runs {
-      expect run.exit_code == 0 or run == refusal("is in use by another game")
+      expect run.exit_code == 0 or run == refusal("game", "is in use by another game")
       expect scores.contains("town {wins[at].0}: 3 stars") == (run.exit_code == 0)
     }
   })
@@ -514,18 +540,20 @@ test "of games that start at once, each keeps its stars or is refused" with scen
 test "shortcuts print and save just what their words do" with scenarios {
   set_time_limit(120s)
   (options, lines) = each(
-    ("--level 1 --town 10", "u;d;w;u;m;c;g;s;q;map"),
-    ("--level 1 --town 19", "w;w;w;w;u;r;h;d;e;w;m;  s ;u;q"),
-    ("--level 1 --town 10", "d;c;g;r;w;w;w;m;s;q"),
+    ("--level 1 --town 10", "u; d; w; u; m; c; g; s; q; map"),
+    ("--level 1 --town 19", "w; w; w; w; u; r; h; d; e; w; m;   s ; u; q"),
+    ("--level 1 --town 10", "d; c; g; r; w; w; w; m; s; q"),
     // This town has a dog for each letter. None is warned at first, and then the game is lost.
-    ("--level 5 --town 28", "w;u;w;m;s;r;x;R;wait;wait;wait;wait;w;m;s;u;wait;q;map"),
+    (
+      "--level 5 --town 28",
+      "w; u; w; m; s; r; x; R; wait; wait; wait; wait; w; m; s; u; wait; q; map",
+    ),
   )
-  short = lines.split(';').list()
-  long = short.map(line => spelled_out(line.trim()) else line)
+  words = lines.split_text("; ").list().map(line => spelled_out(line.trim()) else line).join("; ")
   with_game(() => {
-    run = run_command("{options} --save game", input: short.join("\n"))
+    run = run_game("{options} --save game", lines)
     expect run.exit_code == 0
-    expect run == run_command("{options} --save other", input: long.join("\n"))
+    expect run == run_game("{options} --save other", words)
     expect read_file("other") == saved_text()
   })
 }
@@ -544,7 +572,7 @@ test "a shortcut whose dog is ready prints one line, and leaves the save as it w
   with_game(() => {
     opening = transcript("{options} --save game", "wait")
     before = saved_text()
-    expect transcript("{options} --save other", "wait; {letter}; ; ") == """
+    expect transcript("{options} --save other", "wait; {letter}; ") == """
       {opening}"{letter}" could mean two things. Type {capital} for the dog, or {word} for the command.
       Who barks on beat 2? Ready: {capital}\n
       """
@@ -555,7 +583,7 @@ test "a shortcut whose dog is ready prints one line, and leaves the save as it w
 
 test "a line that only looks like a shortcut is read as dogs" with scenarios {
   with_game(() => {
-    run = run_command("--level 1 --town 10", input: "d u\nd\nuu\nu 2\nn\nz\na\nm\nundo\ns\n")
+    run = run_game("--level 1 --town 10", "d u; d; uu; u 2; n; z; a; m; undo; s")
     expect run.stdout.contains("Ready: D\nThere's no dog U in this town.")
     expect run.stdout.contains("""
       Who barks on beat 2? Ready: B C H I
@@ -568,13 +596,6 @@ test "a line that only looks like a shortcut is read as dogs" with scenarios {
     expect run.stdout.count("Beat 1: D barks") == 2
     expect run.exit_code == 0 and run.stdout.ends_with("Ready: D\nTotal: 0 stars\n")
   })
-}
-
-// Types the lines, which semicolons separate, and returns all that's printed.
-fn transcript(options: Str, lines: Str) -> Text {
-  run = run_command(options, input: lines.replace("; ", "\n"))
-  expect run.exit_code == 0 and run.stderr == ""
-  run.stdout
 }
 
 test "q doesn't quit while Q is ready, and does once the game is won" with scenarios {
@@ -628,21 +649,13 @@ test "a shortcut is refused just while its dog is listed, so never after a loss"
   })
 }
 
-fn unfinished_refusal(file: Str, place: Str) -> CommandResult {
-  advice = "Leave out --level and --town to resume it. Typing restart there gives it up."
-  CommandResult {
-    exit_code: 2,
-    stderr: "bark: {file} holds an unfinished game at {place}. {advice}\n",
-  }
-}
-
 test "running the same command after next is refused, until that town is won" with scenarios {
   set_time_limit(120s)
   with_game(() => {
     _ = transcript("--level 3 --town 1193 --save game.save", "next; f; e k")
     before = read_file("game.save")
-    expect run_command("--level 3 --save game.save", input: "wait\n")
-      == unfinished_refusal("game.save", "level 4, town 1193")
+    expect run_game("--level 3 --save game.save", "wait")
+      == refusal("game.save", unfinished_at("level 4, town 1193"))
     expect read_file("game.save") == before
 
     expect gist("--save game.save", "d o; c n p; b m; r; R") == """
@@ -686,10 +699,10 @@ test "no options cost me a star, my help or an unfinished game" with scenarios {
   with_game(() => {
     _ = transcript("--town 9 --save game", "hint; h; e; d f; new; {lines}")
     before = saved_text()
-    run = run_command("{level} {town} --save game")
+    run = run_game("{level} {town} --save game")
     is_elsewhere = level == "--level 2" or town == "--town 9"
     if is_elsewhere and is_unfinished {
-      expect run == unfinished_refusal("game", "level 1, town 10")
+      expect run == refusal("game", unfinished_at("level 1, town 10"))
     } else {
       expect run.exit_code == 0 and run.stdout.contains("Take Turns (town 10)") != is_elsewhere
     }
