@@ -7,20 +7,20 @@ import ./model { spelled_out }
 import ./puzzle { last_level }
 import ./town { name }
 
-fn with_game(scene: fn()) { scenarios.run(main, autostart: false, scene) }
+pub fn with_game(scene: fn()) { scenarios.run(main, autostart: false, scene) }
 
 // Tests write the lines that are typed with "; " between them, as in "d; c h; undo". So "d; ; c"
 // has a blank line, and "" has no lines at all.
-fn keystrokes(lines: Str) -> Text {
+pub fn keystrokes(lines: Str) -> Text {
   if lines.is_empty() { "" } else { "{lines.replace("; ", "\n")}\n" }
 }
 
-fn run_game(options: Str, lines: Str = "") -> CommandResult {
+pub fn run_game(options: Str, lines: Str = "") -> CommandResult {
   run_command(options, input: keystrokes(lines))
 }
 
 // Returns all that's printed in a sitting, which has to end without an error.
-fn transcript(options: Str, lines: Str) -> Text {
+pub fn transcript(options: Str, lines: Str) -> Text {
   run = run_game(options, lines)
   expect run.exit_code == 0 and run.stderr == ""
   run.stdout
@@ -32,22 +32,22 @@ const gist_prefixes: [Str] = [
 ]
 
 // Returns just the lines of the transcript that tell how the sitting went.
-fn gist(options: Str, lines: Str) -> Text {
+pub fn gist(options: Str, lines: Str) -> Text {
   printed = transcript(options, lines)
   printed.lines().filter(line => gist_prefixes.any(prefix => line.starts_with(prefix))).join("\n")
 }
 
 // Par in this town is "d; c; g".
-const town_10_with_save = "--level 1 --town 10 --save game"
+pub const town_10_with_save = "--level 1 --town 10 --save game"
 
 // What `--save game` has written.
-fn saved_text() -> Text { read_file("game") else panic("there's a save") }
+pub fn saved_text() -> Text { read_file("game") else panic("there's a save") }
 
-fn refusal(file: Str, reason: Str) -> CommandResult {
+pub fn refusal(file: Str, reason: Str) -> CommandResult {
   CommandResult { exit_code: 2, stderr: "bark: {file} {reason}\n" }
 }
 
-fn unfinished_at(address: Str) -> Text {
+pub fn unfinished_at(address: Str) -> Text {
   advice = "Leave out --level and --town to resume it. Typing restart there gives it up."
   "holds an unfinished game at {address}. {advice}"
 }
@@ -65,7 +65,7 @@ test "typing the schedule that set the hawk's arrival wins on the last beat" wit
   })
 }
 
-const readme: [u8] = embed "../README.md"
+pub const readme: [u8] = embed "../README.md"
 
 test "README.md's example is what the game prints" with scenarios {
   with_game(() => {
@@ -179,17 +179,6 @@ test "after a restart, an option that doesn't match starts afresh, and it become
   })
 }
 
-test "stars and help last for the sitting, and with a save for later ones too" with scenarios {
-  (option, star_count) = each(("", "3 stars"), ("--save game", "1 star"))
-  with_game(() => {
-    sitting = run_game("--town 9 {option}", "h; e; d f; new; hint")
-    expect sitting.stdout.contains("This win earns 3 stars.")
-    expect run_game("--town 11 {option}", "scores").stdout.contains("Level 1, town 9: 3 stars")
-      == (option != "")
-    expect run_game("--town 10 {option}", "d; c; g").stdout.contains("This win earns {star_count}.")
-  })
-}
-
 test "a save that's cut short anywhere, or has more after it, is refused" with scenarios {
   with_game(() => {
     _ = run_game(town_10_with_save, "hint; d; c; g")
@@ -262,156 +251,6 @@ test "if the disk fills up later, no reply is printed that the save lacks" with 
     game.type_text(keystrokes(line))
     expect game.wait_for_exit(1s) == 2 and game.stderr().contains("game can't be written")
     expect game.stdout() == shown and saved_text() == before
-  })
-}
-
-test "barks that are taken back don't count against par" with scenarios {
-  with_game(() => {
-    expect gist("--level 1 --town 10", "scores; d; c h; undo; c; g; map; scores; quit") == """
-      Level 1 of 5: Take Turns (town 10)
-      Barks: 0, par 3
-      Total: 0 stars
-      Beat 1: D barks, warning B, C, E, H and I.
-      Barks: 1, par 3
-      Beat 2: C and H bark, warning A and G.
-      Barks: 3, par 3
-      Beat 1: D barks, warning B, C, E, H and I.
-      Barks: 1, par 3
-      Beat 2: C barks, warning A and G.
-      Barks: 2, par 3
-      Beat 3: G barks, warning F.
-      Barks: 3, par 3
-      This win earns 3 stars.
-      Beat 3: G barks, warning F.
-      Barks: 3, par 3
-      Level 1, town 10: 3 stars
-      Total: 3 stars
-      """
-  })
-}
-
-test "a town keeps its best, through a hint, a restart and the answer" with scenarios {
-  with_game(() => {
-    expect gist("--level 1 --town 19", "h; d i; e; hint; restart; h; d; e; answer; undo; e; scores")
-      == """
-        Level 1 of 5: Take Turns (town 19)
-        Barks: 0, par 3
-        Beat 1: H barks, warning D, G and I.
-        Barks: 1, par 3
-        Beat 2: D and I bark, warning A, C, E and F.
-        Barks: 3, par 3
-        Beat 3: E barks, warning B.
-        Barks: 4, par 3
-        This win earns 2 stars.
-        Barks: 0, par 3
-        Beat 1: H barks, warning D, G and I.
-        Barks: 1, par 3
-        Beat 2: D barks, warning A, C and E.
-        Barks: 2, par 3
-        Beat 3: E barks, warning B and F.
-        Barks: 3, par 3
-        This win earns 3 stars.
-        Beat 1: H barks, warning D, G and I.
-        Beat 2: D barks, warning A, C and E.
-        Beat 3: E barks, warning B and F.
-        Beat 2: D barks, warning A, C and E.
-        Barks: 2, par 3
-        Beat 3: E barks, warning B and F.
-        Barks: 3, par 3
-        This win earns 1 star.
-        Level 1, town 19: 3 stars
-        Total: 3 stars
-        """
-  })
-}
-
-test "a win at par after a hint earns 1 star" with scenarios {
-  with_game(() => {
-    expect gist("--level 3 --town 86", "e; hint; i; j; g o; h p; scores") == """
-      Level 3 of 5: The Long Way Round (town 86)
-      Barks: 0, par 7
-      Beat 1: E barks, warning A, B, F and I.
-      Barks: 1, par 7
-      Try having I bark.
-      Beat 2: I barks, warning J, M and N.
-      Barks: 2, par 7
-      Beat 3: J barks, warning G, K and O.
-      Barks: 3, par 7
-      Beat 4: G and O bark, warning C, H and P.
-      Barks: 5, par 7
-      Beat 5: H and P bark, warning D, L and Q.
-      Barks: 7, par 7
-      This win earns 1 star.
-      Level 3, town 86: 1 star
-      Total: 1 star
-      """
-  })
-}
-
-test "four sittings share a save" with scenarios {
-  with_game(() => {
-    expect gist("--level 1 --town 10 --save game.save", "wait; hint; restart; d; c") == """
-      Level 1 of 5: Take Turns (town 10)
-      Barks: 0, par 3
-      Beat 1: The town is silent.
-      Barks: 0, par 3
-      The town can't be saved from here. Undo 1 beat, and it can.
-      Barks: 0, par 3
-      Beat 1: D barks, warning B, C, E, H and I.
-      Barks: 1, par 3
-      Beat 2: C barks, warning A and G.
-      Barks: 2, par 3
-      """
-
-    expect gist("--save game.save", "undo; c; g; scores; next; quit") == """
-      Level 1 of 5: Take Turns (town 10)
-      Beat 2: C barks, warning A and G.
-      Barks: 2, par 3
-      Beat 1: D barks, warning B, C, E, H and I.
-      Barks: 1, par 3
-      Beat 2: C barks, warning A and G.
-      Barks: 2, par 3
-      Beat 3: G barks, warning F.
-      Barks: 3, par 3
-      This win earns 1 star.
-      Level 1, town 10: 1 star
-      Total: 1 star
-      Level 2 of 5: Second Wind (town 10)
-      Barks: 0, par 9
-      """
-
-    expect gist("--level 1 --town 9 --save game.save", "h; e; d f; scores") == """
-      Level 1 of 5: Take Turns (town 9)
-      Barks: 0, par 4
-      Beat 1: H barks, warning E.
-      Barks: 1, par 4
-      Beat 2: E barks, warning B, D and F.
-      Barks: 2, par 4
-      Beat 3: D and F bark, warning A, C, G and I.
-      Barks: 4, par 4
-      This win earns 3 stars.
-      Level 1, town 9: 3 stars
-      Level 1, town 10: 1 star
-      Total: 4 stars
-      """
-
-    expect gist("--level 1 --town 9 --save game.save", "new; d; c; g; scores") == """
-      Level 1 of 5: Take Turns (town 9)
-      Beat 3: D and F bark, warning A, C, G and I.
-      Barks: 4, par 4
-      Level 1 of 5: Take Turns (town 10)
-      Barks: 0, par 3
-      Beat 1: D barks, warning B, C, E, H and I.
-      Barks: 1, par 3
-      Beat 2: C barks, warning A and G.
-      Barks: 2, par 3
-      Beat 3: G barks, warning F.
-      Barks: 3, par 3
-      This win earns 1 star.
-      Level 1, town 9: 3 stars
-      Level 1, town 10: 1 star
-      Total: 4 stars
-      """
   })
 }
 
@@ -713,40 +552,6 @@ test "no options cost me a star, my help or an unfinished game" with scenarios {
   })
 }
 
-const hint_price = "After a hint, a win in this town earns only 1 star."
-
-test "a loss that suggests a hint gives its price" with scenarios {
-  with_game(() => {
-    printed = transcript("--level 1 --town 10", "wait; wait; wait; hint; restart; d; c; g")
-    expect printed.contains("\nType undo, restart or hint.\n{hint_price}\nThe town can't be saved")
-    expect printed.contains("Barks: 3, par 3") and printed.contains("This win earns 1 star.")
-  })
-}
-
-test "a town that's out of breath gives the price too, each time that it's asked" with scenarios {
-  with_game(() => {
-    printed = transcript("--level 1 --town 144", "h; d e i; ; w; hint; r; h; d i; f")
-    stuck = "Every warned dog is out of breath. Type undo, restart or hint.\n{hint_price}\n"
-    expect printed.contains("Barks: 4, par 4\n{stuck}{stuck}\n")
-    expect printed.contains("""
-      The hawk lands, and B, C, F and G never got the warning.
-      Type undo, restart or hint.
-      {hint_price}
-      The town can't be saved from here. Undo 2 beats, and it can.
-      """)
-    expect printed.count(hint_price) == 3 and printed.contains("This win earns 1 star.")
-  })
-}
-
-test "a beat that's tried after a loss gives the price again" with scenarios {
-  with_game(() => {
-    printed = transcript("--level 1 --town 19", "w; w; w; w; u; r; h; d; e; w; m;   s ; u; q")
-    lost = "The hawk lands, and A, B, C, D, E, F, G and I never got the warning."
-    expect printed.contains("{lost}\nType undo, restart or hint.\n{hint_price}\n".repeat(2))
-    expect printed.count(hint_price) == 2 and printed.contains("This win earns 3 stars.")
-  })
-}
-
 test "hint is the command even while its dogs are ready, and help says what to type"
     with scenarios {
   set_time_limit(120s)
@@ -757,18 +562,5 @@ test "hint is the command even while its dogs are ready, and help says what to t
     expect printed.contains("This win earns {stars}.")
     expect printed.contains("A command's word wins") and printed.contains("h i n t")
     expect readme.contains("A command's word wins") and readme.contains("`h i n t`")
-  })
-}
-
-test "two numbers with the same map each have their own stars and help" with scenarios {
-  with_game(() => {
-    helped = transcript("--level 1 --town 238 --save game", "answer; d; a e; b")
-    expect helped.contains("This win earns 1 star.")
-
-    twin = transcript("--level 1 --town 6375 --save game", "d; a e; b; scores")
-    expect twin.starts_with(helped.cut_text("One way").0.replace("(town 238)", "(town 6375)"))
-    expect twin.ends_with(
-      "Level 1, town 238: 1 star\nLevel 1, town 6375: 3 stars\nTotal: 4 stars\n"
-    )
   })
 }
