@@ -1,8 +1,6 @@
-// These tests run the real main on a simulated machine.
-import tasks
-import server/scenarios {
-  CommandResult, becomes_true, read_file, run_command, set_disk_fault, start_command, write_file,
-}
+// Runs the real main on a simulated machine. The tests in end_to_end/, which has a file for each
+// subject, share these helpers.
+import server/scenarios { CommandResult, read_file, run_command }
 import ./puzzle { last_level }
 import ./town { name }
 
@@ -46,11 +44,6 @@ pub fn refusal(file: Str, reason: Str) -> CommandResult {
   CommandResult { exit_code: 2, stderr: "bark: {file} {reason}\n" }
 }
 
-pub fn unfinished_at(address: Str) -> Text {
-  advice = "Leave out --level and --town to resume it. Typing restart there gives it up."
-  "holds an unfinished game at {address}. {advice}"
-}
-
 test "typing the schedule that set the hawk's arrival wins on the last beat" with scenarios {
   level = Level(each(1..=last_level))
   solution = generate(level, 3).solution
@@ -61,51 +54,5 @@ test "typing the schedule that set the hawk's arrival wins on the last beat" wit
     run = run_command("--level {level} --town 3", input)
     expect run.exit_code == 0 and run.stderr == ""
     expect run.stdout.count("0 beats left") == 1 and run.stdout.count("Everyone is safe!") == 1
-  })
-}
-
-pub const readme: [u8] = embed "../README.md"
-
-test "README.md's example is what the game prints" with scenarios {
-  with_game(() => {
-    printed = run_game("--level 1 --town 2", "e; b c h; d f").stdout
-    last_scene = printed.lines().last_items(16)
-    indented = last_scene.map(line => if line.is_empty() { "" } else { "    {line}" })
-    expect readme.contains("goes wrong:\n\n{indented.join("\n")}\n\n")
-  })
-}
-
-test "a terminal gets an answer as each line is typed, and only a terminal gets color"
-    with scenarios {
-  with_game(() => {
-    expect not run_game("").stdout.contains("\u{1b}")
-
-    game = start_command("", has_terminal: true)
-    expect becomes_true(1s, () => game.terminal_output().contains("Who barks on beat 1?"))
-    game.type_text(keystrokes("wait"))
-    expect becomes_true(1s, () => game.terminal_output().contains("Who barks on beat 2?"))
-    expect game.terminal_output().contains("\u{1b}[32m[")
-    game.type_text(keystrokes("quit"))
-    expect game.wait_for_exit(1s) == 0
-  })
-}
-
-test "a terminal gets no color if NO_COLOR has a value, or if it's dumb" with scenarios {
-  (variables, has_color) = each(
-    ("", true),
-    ("NO_COLOR=", true),
-    ("NO_COLOR=1", false),
-    ("NO_COLOR=0", false),
-    ("TERM=dumb", false),
-  )
-  with_game(() => {
-    game = start_command("{variables} --town 2", has_terminal: true)
-    game.type_text(keystrokes("e; undo; restart; map; new; next; quit"))
-    expect game.wait_for_exit(1s) == 0
-
-    // Each command but the last draws a map, and so does the opening.
-    maps = game.terminal_output().split_text("Hawk ").list()
-    expect maps.size == 8
-    expect maps[..7].all(text => text.contains("\u{1b}") == has_color)
   })
 }

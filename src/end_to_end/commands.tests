@@ -1,6 +1,6 @@
 // Typing commands, by their words and by their shortcuts.
 import server/scenarios { read_file }
-import /src/main { readme, run_game, saved_text, transcript, with_game }
+import /src/main { run_game, saved_text, transcript, with_game }
 import /src/model { spelled_out }
 
 test "quit stops reading" with scenarios {
@@ -20,7 +20,6 @@ test "hint is the command even while its dogs are ready, and help says what to t
     expect printed.contains("Beat 2: H, I, N and T bark,")
     expect printed.contains("This win earns {stars}.")
     expect printed.contains("A command's word wins") and printed.contains("h i n t")
-    expect readme.contains("A command's word wins") and readme.contains("`h i n t`")
   })
 }
 

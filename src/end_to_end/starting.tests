@@ -1,7 +1,10 @@
 // Which game the options and the save begin with, and when they refuse to start one.
 import server/scenarios { CommandResult, read_file }
-import /src/main {
-  gist, refusal, run_game, saved_text, town_10_with_save, transcript, unfinished_at, with_game,
+import /src/main { gist, refusal, run_game, saved_text, town_10_with_save, transcript, with_game }
+
+fn unfinished_at(address: Str) -> Text {
+  advice = "Leave out --level and --town to resume it. Typing restart there gives it up."
+  "holds an unfinished game at {address}. {advice}"
 }
 
 test "a wrong option is refused" with scenarios {
