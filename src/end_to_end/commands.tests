@@ -1,7 +1,87 @@
-// Typing commands, by their words and by their shortcuts.
+// What a typed line means: dogs, a command's word or its shortcut.
 import server/scenarios { read_file }
-import /src/main { run_game, saved_text, transcript, with_game }
+import /src/main { gist, run_game, saved_text, transcript, with_game }
 import /src/model { spelled_out }
+
+test "dogs may be listed or run together, and capitals work for dogs and words" with scenarios {
+  with_game(() => {
+    expect gist("--level 1 --town 2", "E; B, C and H; df; UNDO; f,d; Restart") == """
+      Level 1 of 5: Take Turns (town 2)
+      Barks: 0, par 4
+      Beat 1: E barks, warning B, C and H.
+      Barks: 1, par 4
+      Beat 2: B, C and H bark, warning A, D, F and I.
+      Barks: 4, par 4
+      Beat 3: D and F bark, warning nobody. Calls collide at G!
+      Barks: 6, par 4
+      Beat 2: B, C and H bark, warning A, D, F and I.
+      Barks: 4, par 4
+      Beat 3: D and F bark, warning nobody. Calls collide at G!
+      Barks: 6, par 4
+      Barks: 0, par 4
+      """
+  })
+}
+
+test "each line that's refused says why, and par can still be made" with scenarios {
+  with_game(() => {
+    printed = transcript("--level 1 --town 10", "d; c d; e; c bark; bc h; c C; m,; c; g")
+    reasons = """
+      D is out of breath.
+      E is out of breath.
+      Type each barker's letter once, as in "b d", or type help.
+      Type each barker's letter once, as in "b d", or type help.
+      Type each barker's letter once, as in "b d", or type help.
+      There's no dog M in this town. Type help for the commands.\n
+      """
+    expect printed.contains("Ready: B C H I\n{reasons}") and printed.contains("earns 3 stars.")
+    expect printed.replace(reasons, "") == transcript("--level 1 --town 10", "d; c; g")
+  })
+}
+
+test "? prints the help, and EXIT quits" with scenarios {
+  with_game(() => {
+    opening = transcript("--level 1 --town 10", "")
+    win = transcript("--level 1 --town 10", "d; c; g").trim_prefix(opening)
+    help = """
+      Warn every dog before the hawk lands. It can always be done.
+      - A bark reaches the next mounds along the lines. It can't cross a ridge.
+      - A dog is warned on a beat when exactly one bark reaches it. Two or more
+        collide, and it learns nothing.
+      - A dog can bark from the beat after it's warned.
+      - The number on a mound is how many barks its dog has left.
+      - Par is the fewest barks that can save the town in time. Every bark counts.
+      - A win earns 2 stars, or 3 if it makes par. Once hint or answer has helped
+        you in a town, a win there earns only 1. Each town keeps its best.
+
+        b d        make B and D bark together (bd works too)
+        wait    w  let a beat pass in silence
+        undo    u  take back the last beat
+        restart r  take back every beat
+        hint       suggest a beat, or say how far to go back
+        answer     show a schedule that saves the town
+        map     m  show the town again
+        scores  s  list the stars that each town has earned
+        new        play another town at this level
+        next       go on to the next level
+        help       show the rules and this list
+        quit    q  leave the game, as exit does too
+
+      A command's word wins over dogs that spell it, even in capitals, so hint is
+      always a hint. Type h i n t to make those four dogs bark.
+
+      A shortcut is a lowercase letter alone on a line. While the dog with that
+      letter is listed as Ready, the shortcut is refused and changes nothing. Type
+      the word or the capital: map shows the map, and M makes M bark. Otherwise a
+      shortcut acts as its word, as it always does once the game is won or lost.
+
+      [A2] warned, 2 barks left   (b1) not warned   !C1! just warned   >d1< collision
+      ---- in earshot             **** a bark       ^^^^ ridge
+      """
+    expect transcript("-l 1 -t 10", "?; d; c; g; EXIT; map")
+      == "{opening}{help}\n{win}Keep an eye on the sky.\n"
+  })
+}
 
 test "quit stops reading" with scenarios {
   line = each("quit", "exit", "q")
@@ -11,14 +91,33 @@ test "quit stops reading" with scenarios {
   })
 }
 
+test "next in the last town of the last level goes on to town 0" with scenarios {
+  set_time_limit(120s)
+  with_game(() => {
+    printed = transcript("--level 5 --town 4294967295", "wait; next; undo")
+    expect printed.contains("""
+      Who barks on beat 2? Ready: B
+      That was the last level, but the prairie is wide.
+
+      Level 5 of 5: The Whole Prairie (town 0)
+      """)
+    expect printed.ends_with("""
+      Barks: 0, par 15
+      Who barks on beat 1? Ready: Z
+      There's no beat to take back.\n
+      """)
+  })
+}
+
 test "hint is the command even while its dogs are ready, and help says what to type"
     with scenarios {
   set_time_limit(120s)
   (line, stars) = each(("hint; H I N T", "1 star"), ("h i n t", "3 stars"))
   with_game(() => {
-    printed = transcript("--level 4 --town 1733", "help; o; {line}; c r; b q; l")
+    printed = transcript("--level 4 --town 1733", "help; o; {line}; c r; b q; l; scores")
     expect printed.contains("Beat 2: H, I, N and T bark,")
     expect printed.contains("This win earns {stars}.")
+    expect printed.ends_with("Level 4, town 1733: {stars}\nTotal: {stars}\n")
     expect printed.contains("A command's word wins") and printed.contains("h i n t")
   })
 }

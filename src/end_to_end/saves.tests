@@ -1,7 +1,41 @@
-// The save file: when it's damaged, when it's in use, and when the disk or the game fails.
+// The save file: its layout, and what happens when it's damaged or in use, or the disk fails.
 import tasks
 import server/scenarios { becomes_true, read_file, set_disk_fault, start_command, write_file }
-import /src/main { keystrokes, refusal, run_game, saved_text, town_10_with_save, with_game }
+import /src/main {
+  keystrokes, refusal, run_game, saved_text, town_10_with_save, transcript, with_game,
+}
+
+// Players have files like this one, so if its tests fail, mend the code and not the text.
+const old_save = `{"place":{"level":1,"town_number":10},"beats":[[3],[2]],"card":{"best":[`
+  + `[{"level":2,"town_number":1},2],[{"level":1,"town_number":19},3],`
+  + `[{"level":1,"town_number":9},2]],"helped":[{"level":1,"town_number":10}]}}`
+
+test "an old save resumes with its stars and help, and is written the same way" with scenarios {
+  with_game(() => {
+    write_file("game", old_save)
+    printed = transcript("--save game", "g; scores")
+    expect printed.contains("Who barks on beat 3? Ready: B G H I") and printed.ends_with("""
+      This win earns 1 star.
+      Type next to go on, or new for another town like this one.
+      Level 1, town 9: 2 stars
+      Level 1, town 10: 1 star
+      Level 1, town 19: 3 stars
+      Level 2, town 1: 2 stars
+      Total: 8 stars\n
+      """)
+
+    with_beat = old_save.replace("[[3],[2]]", "[[3],[2],[6]]")
+    expect saved_text() == with_beat.replace("},2]]", `},2],[{"level":1,"town_number":10},1]]`)
+  })
+}
+
+test "an old save whose beats are swapped is refused" with scenarios {
+  with_game(() => {
+    write_file("bad.save", old_save.replace("[[3],[2]]", "[[2],[3]]"))
+    expect run_game("--town 9 --save bad.save", "h")
+      == refusal("bad.save", "holds beats that the rules don't allow")
+  })
+}
 
 test "a file that isn't a save is left alone, with no lock beside it" with scenarios {
   with_game(() => {

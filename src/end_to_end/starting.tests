@@ -8,10 +8,16 @@ fn unfinished_at(address: Str) -> Text {
 }
 
 test "a wrong option is refused" with scenarios {
-  arguments = each("--level 0", "--level 6", "--town -1", "--town 4294967296", "extra")
+  (arguments, culprit) = each(
+    ("--level 0", "--level"),
+    ("--level 6", "--level"),
+    ("--town -1", "--town"),
+    ("--town 4294967296", "--town"),
+    ("extra", "operands"),
+  )
   with_game(() => {
-    run = run_game(arguments)
-    expect run.exit_code == 2 and run.stdout == ""
+    run = run_game(arguments, "wait")
+    expect run.exit_code == 2 and run.stdout == "" and run.stderr.contains(culprit)
   })
 }
 
