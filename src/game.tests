@@ -1,7 +1,7 @@
 import random
 import ./alarm { Refusal }
 import ./model { Model }
-import ./puzzle { Level, generate, last_level }
+import ./puzzle { Address, Level, generate, last_level }
 import ./samples { beat, triangle }
 
 fn game_after(beats: [Str]) -> Game {
@@ -32,7 +32,7 @@ test "a plan keeps every beat that it can" {
 }
 
 test "a player who asks for a plan on every beat wins, and never has to go back" {
-  var game = Game.new(generate(Level(each(1..=last_level)), each<u32>(1, 2, 3)))
+  var game = Game.new(generate(Address(Level(each(1..=last_level)), each<u32>(1, 2, 3))))
   while game.outcome() is :playing {
     plan = game.plan()
     expect plan.beats_kept == game.alarm.beats.size
@@ -44,7 +44,7 @@ test "a player who asks for a plan on every beat wins, and never has to go back"
 }
 
 test "after any play, a plan spends the fewest barks that the model can" (seed: u32) {
-  var rng = random.new(seed), game = Game.new(generate(Level(rng.between(1, 3)), seed))
+  var rng = random.new(seed), game = Game.new(generate(Address(Level(rng.between(1, 3)), seed)))
   var model = Model.new(game.alarm.town), spent = 0
   while game.outcome() is :playing {
     fewest = model.fewest_barks(game.beats_left()) else break

@@ -8,9 +8,8 @@ import ./alarm { is_safe }
 import ./game { Game }
 import ./narration { introduction }
 import ./picture { Look }
-import ./puzzle { Level, generate }
+import ./puzzle { Address, Level, generate }
 import ./save_file { SaveError, SaveFile }
-import ./scorecard { Address }
 import ./session { Save, Session }
 
 // Towns that are chosen at random have numbers up to this, so that they're easy to pass on.
@@ -27,9 +26,9 @@ Options is cli.Cli {
   level as "-l --level N", town as "-t --town N", save as "--save FILE"
 }
 
-// An option that's left out matches any place.
-fn Options.matches(self, place: Address) -> Bool {
-  (@level is none or @level == place.level) and (@town is none or @town == place.town_number)
+// An option that's left out matches any address.
+fn Options.matches(self, address: Address) -> Bool {
+  (@level is none or @level == address.level) and (@town is none or @town == address.town_number)
 }
 
 fn look() -> Look {
@@ -38,15 +37,15 @@ fn look() -> Look {
   if Terminal.is_terminal(:output) and not is_unwanted { :colored } else { :plain }
 }
 
-// Each option that's given names the saved place.
-spec fn asks_for(options: Options, place: Address) -> Bool {
-  (options.level else place.level) == place.level
-    and (options.town else place.town_number) == place.town_number
+// Each option that's given names the saved address.
+spec fn asks_for(options: Options, address: Address) -> Bool {
+  (options.level else address.level) == address.level
+    and (options.town else address.town_number) == address.town_number
 }
 
 fn start(options: Options, saved: Save?) -> Session {
-  // Options that all match my saved place never cost me a beat, a star or my place.
-  claim if succeeds and saved is some(kept) and asks_for(options, kept.place) {
+  // Options that all match my save never cost me a beat, a star or my town.
+  claim if succeeds and saved is some(kept) and asks_for(options, kept.address) {
     identical(result.save(), kept)
   }
 
@@ -54,28 +53,27 @@ fn start(options: Options, saved: Save?) -> Session {
   claim if succeeds and saved is some(kept) { identical(result.save().card, kept.card) }
   claim if saved is some(kept) {
     every played: Game {
-      if identical(played.puzzle, generate(kept.place.level, kept.place.town_number))
+      if identical(played.puzzle, generate(kept.address))
           and identical(played.alarm.beats, kept.beats) {
         is_unfinished = kept.beats.size > 0 and not is_safe(played.alarm)
 
         // That's the only reason to refuse a save that a game could have written.
-        fails == (is_unfinished and not asks_for(options, kept.place))
+        fails == (is_unfinished and not asks_for(options, kept.address))
           and if succeeds and is_unfinished { identical(result.save(), kept) }
       }
     }
   }
 
   // No option is ever passed over in favor of the save.
-  claim if succeeds and options.level is some(asked) { result.save().place.level == asked }
-  claim if succeeds and options.town is some(asked) { result.save().place.town_number == asked }
+  claim if succeeds and options.level is some(asked) { result.save().address.level == asked }
+  claim if succeeds and options.town is some(asked) { result.save().address.town_number == asked }
 
-  level: Level = options.level else 1
-  town_number = options.town else u32(1 + Random.below(random_towns))
-  save = saved else return Session.new(level, town_number, look())
+  address = Address(options.level else 1, options.town else u32(1 + Random.below(random_towns)))
+  save = saved else return Session.new(address, look())
   var session = Session.resume(save, look()) else fail SaveError.illegal_beats
-  if options.matches(save.place) { return session }
-  if session.is_unfinished() { fail SaveError.unfinished(save.place) }
-  _ = session.move_to(level, town_number)
+  if options.matches(save.address) { return session }
+  if session.is_unfinished() { fail SaveError.unfinished(save.address) }
+  _ = session.move_to(address)
   session
 }
 

@@ -46,7 +46,7 @@ pub fn refusal(file: Str, reason: Str) -> CommandResult {
 
 test "typing the schedule that set the hawk's arrival wins on the last beat" with scenarios {
   level = Level(each(1..=last_level))
-  solution = generate(level, 3).solution
+  solution = generate(Address(level, 3)).solution
   lines = solution.beats.map(beat => beat.map(dog => "{name(dog)}").join(" ")).join("; ")
   with_game(() => {
     // These lines end as on Windows, and the last has no ending at all.

@@ -163,6 +163,9 @@ pub fn answer(solution: Alarm) -> Text {
 
 pub fn scores(card: Scorecard) -> Text {
   wins = card.wins()
-  lines = wins.map(((town, best)) => "Level {town.level}, town {town.town_number}: {stars(best)}\n")
+  lines = wins.map(((address, best)) => {
+    "Level {address.level}, town {address.town_number}: {stars(best)}\n"
+  })
+
   "{lines.join("")}Total: {stars(wins.sum(((_, best)) => Int(best)))}"
 }

@@ -1,7 +1,7 @@
 import random
 import ./landscape { Plot, random_town }
 import ./map_reading { expect_true_map }
-import ./puzzle { Level, generate, last_level }
+import ./puzzle { Address, Level, generate, last_level }
 import ./samples { played, sketch, triangle }
 import ./town { Town }
 
@@ -61,7 +61,7 @@ test "a bark is marked whichever way it goes, but not on its way to a dog that w
 
 test "on every beat of a winning game, the map tells the truth and fits 80 columns" {
   set_time_limit(120s)
-  solution = generate(Level(each(1..=last_level)), u32(each(0..4))).solution
+  solution = generate(Address(Level(each(1..=last_level)), u32(each(0..4)))).solution
   for at in 0..solution.beats.size {
     alarm = solution.after(at + 1)
     expect_true_map(draw(alarm, alarm.news(at)), alarm.town, alarm.beats)

@@ -9,6 +9,12 @@ pub const last_level = 5
 
 pub type Level = Int where 1 <= it <= last_level
 
+// Says which town is meant. Towns at different levels have nothing in common, even if they share a
+// number.
+pub data Address { level: Level, town_number: u32 }
+
+pub fn Address.new(level: Level, town_number: u32) -> Address { Address { level, town_number } }
+
 pub data Lesson {
   title: Text,
   advice: Text,
@@ -115,11 +121,11 @@ fn teaches(town: Town, last_beat: Size, lesson: Lesson) -> Bool {
     and not lesson.defeats.any(habit => can_win_by_habit(town, habit, last_beat))
 }
 
-// The same level and town number always give the same puzzle. Saved stars rest on that, so if a
-// lesson's advice turns out false, reword it and leave the choice of towns alone.
-pub fn generate(level: Level, town_number: u32) -> Puzzle {
-  wanted = lesson(level)
-  var rng = random.stream(town_number, level)
+// The same address always gives the same puzzle. Saved stars rest on that, so if a lesson's advice
+// turns out false, reword it and leave the choice of towns alone.
+pub fn generate(address: Address) -> Puzzle {
+  wanted = lesson(address.level)
+  var rng = random.stream(address.town_number, address.level)
   loop {
     // Most towns are passed over, so par is only worked out for the one that's chosen.
     town = random_town(wanted.plot, edit rng)

@@ -12,7 +12,7 @@ expect Puzzle.of(sketch(["0 1"]), 9) is none
 test "each level's towns take the beats that it says, and no habit that it defeats saves them" {
   level = Level(each(1..=last_level))
   wanted = lesson(level)
-  puzzle = generate(level, each<u32>(0, 1, u32.max_value()))
+  puzzle = generate(Address(level, each<u32>(0, 1, u32.max_value())))
   town = puzzle.solution.town
   expect town.dogs.size == wanted.plot.dog_count
   flat = Town { ..town, ridges: [] }
@@ -39,7 +39,7 @@ test "by the model, the advice is true, the hawk leaves no beat to spare, and pa
   set_time_limit(120s)
   (level, dog_count, fewest, most) =
     each((1, 9, 3, 3), (2, 13, 4, 4), (3, 17, 4, 5), (4, 21, 5, 6), (5, 26, 5, 7))
-  puzzle = generate(Level(level), u32(each(0..6)))
+  puzzle = generate(Address(Level(level), u32(each(0..6))))
   start = Model.new(puzzle.solution.town)
   expect start.dogs().size == dog_count and fewest <= puzzle.last_beat() <= most
   expect start.fewest_beats(most) == puzzle.last_beat()
@@ -52,7 +52,7 @@ test "by the model, the advice is true, the hawk leaves no beat to spare, and pa
 // This uses no Habit, so that it checks the sentence and not the search's idea of it.
 test "a player who does just what level 1 warns against loses, in any town" (number: u32) {
   expect lesson(1).advice == "If every dog barks on every beat that it can, the hawk wins."
-  puzzle = generate(1, number)
+  puzzle = generate(Address(1, number))
   var now = Model.new(puzzle.solution.town)
   for _ in 0..puzzle.last_beat() {
     now.bark(now.dogs().filter(dog => now.is_warned[dog] and now.breath[dog] > 0))
@@ -62,8 +62,8 @@ test "a player who does just what level 1 warns against loses, in any town" (num
 }
 
 test "a town's number brings back the same town" {
-  expect generate(1, 7).solution.town == generate(1, 7).solution.town
-  expect generate(1, 7).solution.town != generate(1, 8).solution.town
+  expect generate(Address(1, 7)).solution.town == generate(Address(1, 7)).solution.town
+  expect generate(Address(1, 7)).solution.town != generate(Address(1, 8)).solution.town
 }
 
 fn place(spot: Spot) -> Text { "{spot.x},{spot.y}" }
@@ -84,6 +84,6 @@ test "town numbers give the towns that they always have" {
   (level, checksum) =
     each((1, 3760272795), (2, 491390280), (3, 996742018), (4, 1045901451), (5, 1978515861))
   numbers: [u32] = [0, 1, 2, 7, 99_999, u32.max_value()]
-  descriptions = numbers.map(number => description(generate(Level(level), number)))
+  descriptions = numbers.map(number => description(generate(Address(Level(level), number))))
   expect crc.crc32(0, descriptions.join("")) == checksum
 }

@@ -3,7 +3,7 @@ import file_details
 import io
 import json
 import system { FsError }
-import ./scorecard { Address }
+import ./puzzle { Address }
 import ./session { Save }
 
 pub type SaveError =
@@ -20,10 +20,10 @@ pub SaveError is Shown {
       :unreadable(reason) => "can't be read: {reason}"
       :not_whole => "isn't a whole save"
       :illegal_beats => "holds beats that the rules don't allow"
-      :unfinished(place) => {
+      :unfinished(address) => {
         advice: LogLine =
           "Leave out --level and --town to resume it. Typing restart there gives it up."
-        "holds an unfinished game at level {place.level}, town {place.town_number}. {advice}"
+        "holds an unfinished game at level {address.level}, town {address.town_number}. {advice}"
       }
       :in_use => "is in use by another game"
       :unwritable(reason) => "can't be written: {reason}"

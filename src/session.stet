@@ -5,46 +5,44 @@ import ./command { Command, parse }
 import ./game { Game, GameOver }
 import ./narration { ambiguity, answer, explain, help, hint, prompt, scene, scores }
 import ./picture { Look }
-import ./puzzle { Level, generate, last_level, lesson }
-import ./scorecard { Address, Scorecard, Stars, stars_in }
+import ./puzzle { Address, Level, generate, last_level, lesson }
+import ./scorecard { Scorecard, Stars, stars_in }
 import ./town { dog_named }
 
-pub type Session { level: Level, town_number: u32, game: Game, look: Look, card: Scorecard }
+pub type Session { address: Address, game: Game, look: Look, card: Scorecard }
 
-pub fn Session.new(level: Level, town_number: u32, look: Look = :plain) -> Session {
-  game = Game.new(generate(level, town_number))
-  Session { level, town_number, game, look, card: Scorecard.new() }
+pub fn Session.new(address: Address, look: Look = :plain) -> Session {
+  Session { address, game: Game.new(generate(address)), look, card: Scorecard.new() }
 }
 
-fn Session.address(self) -> Address { Address { level: @level, town_number: @town_number } }
-
 // All that outlasts a sitting. The town itself is made again from its address.
-pub data Save { place: Address, beats: List<Beat>, card: Scorecard }
+pub data Save { address: Address, beats: List<Beat>, card: Scorecard }
 
-pub Save is Json { is_saved = true }
+pub Save is Json {
+  is_saved = true
+  address as "place"  // Players' saves already use this name.
+}
 
 pub fn Session.save(self) -> Save {
-  Save { place: @address(), beats: @game.alarm.beats, card: @card }
+  Save { address: @address, beats: @game.alarm.beats, card: @card }
 }
 
 // Returns none if the save holds beats that the rules don't allow.
 pub fn Session.resume(save: Save, look: Look = :plain) -> Session? {
   claim if result is some(session) {
-    identical(session.save(), save)
-      and identical(session.game.puzzle, generate(save.place.level, save.place.town_number))
+    identical(session.save(), save) and identical(session.game.puzzle, generate(save.address))
   }
 
   // The save of any game in that town is accepted.
   claim every played: Game {
-    if identical(played.puzzle, generate(save.place.level, save.place.town_number))
+    if identical(played.puzzle, generate(save.address))
         and identical(played.alarm.beats, save.beats) {
       result is not none
     }
   }
 
-  Address { level, town_number } = save.place
-  game = try Game.replay(generate(level, town_number), save.beats)
-  Session { level, town_number, game, look, card: save.card }
+  game = try Game.replay(generate(save.address), save.beats)
+  Session { address: save.address, game, look, card: save.card }
 }
 
 // A lost game is unfinished too, since its beats can be taken back.
@@ -53,8 +51,8 @@ pub fn Session.is_unfinished(self) -> Bool {
 }
 
 pub fn Session.opening(self) -> Text {
-  taught = lesson(@level)
-  heading = "Level {@level} of {last_level}: {taught.title} (town {@town_number})"
+  taught = lesson(@address.level)
+  heading = "Level {@address.level} of {last_level}: {taught.title} (town {@address.town_number})"
   "\n{heading}\n{taught.advice}\n{scene(@game, @look)}"
 }
 
@@ -89,17 +87,17 @@ fn Session.bark(edit self, beat: Beat) -> Text {
   }
 
   if @game.outcome() is not :saved { return scene(@game, @look) }
-  earned = @card.note_win(@address(), makes_par: @game.alarm.bark_count() == @game.puzzle.par())
+  earned = @card.note_win(@address, makes_par: @game.alarm.bark_count() == @game.puzzle.par())
   scene(@game, @look, earned)
 }
 
 fn Session.give_hint(edit self) -> Text {
-  if @game.outcome() is not :saved { @card.note_help(@address()) }
+  if @game.outcome() is not :saved { @card.note_help(@address) }
   hint(@game)
 }
 
 fn Session.give_answer(edit self) -> Text {
-  @card.note_help(@address())
+  @card.note_help(@address)
   answer(@game.puzzle.solution)
 }
 
@@ -114,18 +112,22 @@ fn Session.restart(edit self) -> Text {
   scene(@game, @look)
 }
 
-pub fn Session.move_to(edit self, level: Level, town_number: u32) -> Text {
+pub fn Session.move_to(edit self, address: Address) -> Text {
   claim identical(@card, old @card)
 
-  @level = level
-  @town_number = town_number
-  @game = Game.new(generate(level, town_number))
+  @address = address
+  @game = Game.new(generate(address))
   @opening()
 }
 
+fn Session.next_town(edit self) -> Text {
+  @move_to(Address(@address.level, @address.town_number +% 1))
+}
+
 fn Session.next_level(edit self) -> Text {
-  if Level.of(@level + 1) is some(level) { return @move_to(level, @town_number) }
-  "That was the last level, but the prairie is wide.\n{@move_to(@level, @town_number +% 1)}"
+  level = Level.of(@address.level + 1)
+    else return "That was the last level, but the prairie is wide.\n{@next_town()}"
+  @move_to(Address(level, @address.town_number))
 }
 
 // A beat is played if the game isn't over and each of its dogs can bark. Otherwise it costs
@@ -156,37 +158,33 @@ pub fn Session.respond(edit self, command: Command) -> Text {
   }
 
   // Only `new` and `next` leave the town.
-  claim if command is :word(:next) and old @level < last_level {
-    @level == old @level + 1 and @town_number == old @town_number
+  spec here = old @address
+  claim if command is :word(:next) and here.level < last_level {
+    @address.level == here.level + 1 and @address.town_number == here.town_number
   } else if command is :word(:new | :next) {
-    @level == old @level and @town_number == old @town_number +% 1
+    @address.level == here.level and @address.town_number == here.town_number +% 1
   } else {
-    @level == old @level
-      and @town_number == old @town_number
-      and identical(@game.puzzle, old @game.puzzle)
+    @address == here and identical(@game.puzzle, old @game.puzzle)
   }
 
-  claim if command is :word(:new | :next) {
-    identical(@game.puzzle, generate(@level, @town_number))
-  }
+  claim if command is :word(:new | :next) { identical(@game.puzzle, generate(@address)) }
 
   // The hint that I'm shown is the proved one, for the game that I'm playing.
   claim if command is :word(:hint) { result == hint(old @game) }
 
   // Help is noted just when it's given, and only in this town.
-  spec here = (old self).address()
   spec is_help =
     command is :word(:answer) or (command is :word(:hint) and not is_safe(old @game.alarm))
-  claim every town: Address {
-    @card.helped.has(town) == ((old @card).helped.has(town) or (town == here and is_help))
+  claim every address: Address {
+    @card.helped.has(address) == ((old @card).helped.has(address) or (address == here and is_help))
   }
 
   // Only a winning beat earns stars, and each town keeps its best.
   spec has_had_help = (old @card).helped.has(here)
-  claim every town: Address {
-    is_new_beat = town == here and @game.alarm.beats.size > was.size
+  claim every address: Address {
+    is_new_beat = address == here and @game.alarm.beats.size > was.size
     earned = if is_new_beat { stars_for(@game, has_had_help) } else { 0 }
-    stars_in(@card, town) == max(stars_in(old @card, town), earned)
+    stars_in(@card, address) == max(stars_in(old @card, address), earned)
   }
 
   // The reply to a beat is given the same stars, or none if it didn't win.
@@ -195,7 +193,9 @@ pub fn Session.respond(edit self, command: Command) -> Text {
   }
 
   // The harm: whatever I type, a town where I've had help gains no second star.
-  claim every town in @card.helped { stars_in(@card, town) <= max(stars_in(old @card, town), 1) }
+  claim every address in @card.helped {
+    stars_in(@card, address) <= max(stars_in(old @card, address), 1)
+  }
 
   match command {
     :bark(beat) => @bark(beat)
@@ -206,7 +206,7 @@ pub fn Session.respond(edit self, command: Command) -> Text {
     :word(:answer) => @give_answer()
     :word(:map) => scene(@game, @look)
     :word(:scores) => scores(@card)
-    :word(:new) => @move_to(@level, @town_number +% 1)
+    :word(:new) => @next_town()
     :word(:next) => @next_level()
     :word(:help) => help()
     :word(:quit) => "Keep an eye on the sky."

@@ -9,7 +9,7 @@ import ./town { DogId, Town }
 
 fn session_in(town: Town) -> Session {
   game = Game.new(Puzzle.of(town, 9) else panic("the town can be saved"))
-  Session { level: 1, town_number: 0, game, look: :plain, card: Scorecard.new() }
+  Session { address: Address(1, 0), game, look: :plain, card: Scorecard.new() }
 }
 
 fn Session.enter(edit self, line: Str) -> Text { @respond(@read(line)) }
@@ -155,7 +155,7 @@ fn expect_true_scene(scene: Str, town: Town, beats: [Beat], last_beat: Int, par:
 test "through barks, slips, undos and restarts, every screen agrees with the model" {
   set_time_limit(120s)
   level = Level(each(1..=last_level))
-  var session = Session.new(level, 2), rng = random.new(level), beats = List<Beat>()
+  var session = Session.new(Address(level, 2)), rng = random.new(level), beats = List<Beat>()
   town = copy session.game.alarm.town
   last_beat = session.game.puzzle.last_beat()
   par = Model.new(town).fewest_barks(last_beat) else panic("the town can be saved")
@@ -227,7 +227,7 @@ fn random_game(start: Session, seed: Int) -> List<Session> {
 
 test "in any position, a shortcut is refused if its dog is listed, and otherwise is its word" {
   set_time_limit(120s)
-  start = Session.new(Level(each(1..=last_level)), 2)
+  start = Session.new(Address(Level(each(1..=last_level)), 2))
   for seed in 0..20 {
     for session in random_game(start, seed) { expect_true_letters(session) }
   }
@@ -241,7 +241,7 @@ test "in any position, a shortcut is refused if its dog is listed, and otherwise
 
 test "in any position, with or without help, no reply mentions a hint and hides its price" {
   set_time_limit(120s)
-  var start = Session.new(1, 144), outcomes = Set<Outcome>()
+  var start = Session.new(Address(1, 144)), outcomes = Set<Outcome>()
   if each(false, true) { _ = start.enter("answer") }
   lines = Word.all.map(word => "{word.name}") + ["", "a", "z", "b b"]
   for seed in 0..20 {
@@ -297,7 +297,7 @@ fn follow_hints(edit session: Session) -> List<Text> {
 
 test "typing what the hints say wins, where it takes several barkers on a beat" {
   set_time_limit(120s)
-  var session = Session.new(Level(each(3..=last_level)), each<u32>(2, 3))
+  var session = Session.new(Address(Level(each(3..=last_level)), each<u32>(2, 3)))
   typed = follow_hints(edit session)
   expect not typed.has("undo")
   expect session.game.alarm.bark_count() == session.game.puzzle.par()
@@ -306,7 +306,7 @@ test "typing what the hints say wins, where it takes several barkers on a beat" 
 
 test "the hints also rescue a player who has barked at random" {
   set_time_limit(120s)
-  start = Session.new(Level(each(1..=last_level)), 2)
+  start = Session.new(Address(Level(each(1..=last_level)), 2))
   var went_back = 0, went_on = 0
   for seed in 0..20 {
     var session = copy start, rng = random.new(seed)
@@ -323,7 +323,7 @@ test "the hints also rescue a player who has barked at random" {
 }
 
 test "a hint's list can be typed as it's printed, even while A, N and D are ready" {
-  var session = Session.new(3, 75)
+  var session = Session.new(Address(3, 75))
   for line in ["c", "d f", "b j"] { _ = session.enter(line) }
   expect session.enter("").ends_with("Ready: A D E F G H I K N O")
   expect session.enter("hint") == "Try having H, I and O bark."
@@ -335,7 +335,7 @@ test "a hint can be typed as it's printed, even if its one dog shares a shortcut
   set_time_limit(120s)
   (level, number, dog) =
     each((2, 1, "M"), (4, 2, "Q"), (4, 10, "R"), (4, 1, "S"), (4, 27, "U"), (5, 4, "W"))
-  var session = Session.new(Level(level), u32(number))
+  var session = Session.new(Address(Level(level), u32(number)))
   expect follow_hints(edit session)[0] == dog
   expect session.game.alarm.bark_count() == session.game.puzzle.par()
 }
@@ -351,7 +351,7 @@ test "the answer is given from the start, and leaves the game alone" {
 }
 
 test "a town that's saved by each dog barking as soon as it's warned doesn't say otherwise" {
-  var session = Session.new(1, 14)
+  var session = Session.new(Address(1, 14))
   opening = session.opening()
   expect opening.ends_with("Ready: H")
   expect session.enter("h").contains("warning E, G and I.")
@@ -361,11 +361,11 @@ test "a town that's saved by each dog barking as soon as it's warned doesn't say
 }
 
 test "new keeps the level, and next goes up until the last one" {
-  expect answer_to(["a", "new"]) == Session.new(1, 1).opening()
-  expect answer_to(["a", "next"]) == Session.new(2, 0).opening()
+  expect answer_to(["a", "new"]) == Session.new(Address(1, 1)).opening()
+  expect answer_to(["a", "next"]) == Session.new(Address(2, 0)).opening()
 
-  var session = Session.new(last_level, u32.max_value())
-  expect session.respond(:word(:next)).ends_with(Session.new(last_level, 0).opening())
+  var session = Session.new(Address(last_level, u32.max_value()))
+  expect session.respond(:word(:next)).ends_with(Session.new(Address(last_level, 0)).opening())
 }
 
 // Returns what each win earned, for lines that are separated by semicolons.
@@ -418,7 +418,7 @@ test "stars stay when I move on, and help doesn't follow me" {
 test "scores are listed by level and then number" {
   var card = Scorecard.new()
   for (level, number) in [(2, 1), (1, 10), (5, 0), (1, 9)] {
-    _ = card.note_win(Address { level: Level(level), town_number: u32(number) }, level == 1)
+    _ = card.note_win(Address(Level(level), u32(number)), level == 1)
   }
 
   expect scores(card) == """
@@ -432,7 +432,7 @@ test "scores are listed by level and then number" {
 
 test "a large total is written in plain digits" {
   var card = Scorecard.new()
-  for town_number in u32(0)..400 { _ = card.note_win(Address { level: 1, town_number }, true) }
+  for town_number in u32(0)..400 { _ = card.note_win(Address(1, town_number), true) }
   expect scores(card).ends_with("Level 1, town 399: 3 stars\nTotal: 1200 stars")
 }
 
@@ -450,7 +450,7 @@ test "help shows each shortcut beside its word, and how to make its dog bark" {
 test "a sitting that's resumed from its save before every line goes just as an unbroken one does" (
   seed: u32,
 ) {
-  var rng = random.new(seed), unbroken = Session.new(1, seed), resumed = copy unbroken
+  var rng = random.new(seed), unbroken = Session.new(Address(1, seed)), resumed = copy unbroken
   for _ in 0..30 {
     line = match rng.below(12) {
       0 => rng.choice<Str>(["hint", "answer", "new", "restart"]) else panic("there's a choice")
@@ -485,5 +485,6 @@ test "a save whose beats break a rule isn't resumed" {
     ("wait wait wait wait", false),  // The hawk has landed.
   )
   beats = lines.words().map(line => if parse(line) is :bark(beat) { beat } else { Set() })
-  expect (Session.resume(Save { ..Session.new(1, 10).save(), beats }) is not none) == is_allowed
+  expect (Session.resume(Save { ..Session.new(Address(1, 10)).save(), beats }) is not none)
+    == is_allowed
 }

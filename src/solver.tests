@@ -1,7 +1,7 @@
 import random
 import ./landscape { Plot, random_town }
 import ./model { Model }
-import ./puzzle { Level, generate, last_level }
+import ./puzzle { Address, Level, generate, last_level }
 import ./samples { beat, played, sketch, triangle }
 
 // Plays each set of the dogs that can bark, including none.
@@ -175,7 +175,7 @@ test "the search tries just the beats that a habit allows, in any position" (see
 
 test "agrees with the model partway through games of 26 dogs and 7 beats" {
   set_time_limit(120s)
-  puzzle = generate(last_level, each<u32>(0, 4, 8))
+  puzzle = generate(Address(last_level, each<u32>(0, 4, 8)))
   town = puzzle.solution.town
   expect town.dogs.size == 26 and puzzle.last_beat() == 7
 
@@ -204,7 +204,7 @@ test "agrees with the model on how soon each habit saves the towns of every leve
   var winners = Set<Habit>()
   for level in 1..=last_level {
     for number in u32(1)..5 {
-      town = generate(Level(level), number).solution.town
+      town = generate(Address(Level(level), number)).solution.town
       for habit in Habit.all {
         fewest = Model.new(town).fewest_beats(8, habit)
         expect beat_counts.first_where(count => can_win_by_habit(town, habit, count)) == fewest

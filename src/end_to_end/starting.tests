@@ -43,7 +43,7 @@ test "a new save starts play as usual, and it resumes at what map would show" wi
   })
 }
 
-test "options that all match my place resume it, and leave the save as it was" with scenarios {
+test "options that all match my save resume it, and leave it as it was" with scenarios {
   options = each("--level 2", "--town 10", "--level 2 --town 10")
   with_game(() => {
     _ = run_game(town_10_with_save, "hint; d; c; g; next; wait")
@@ -128,7 +128,7 @@ test "sittings played by shortcuts are resumed by the level or the town alone" w
   })
 }
 
-test "after a restart, an option that doesn't match starts afresh, and it becomes my place"
+test "after a restart, an option that doesn't match starts afresh, and that town is saved"
     with scenarios {
   (options, heading) = each(
     ("--level 2 --town 9", "Second Wind (town 9)"),
