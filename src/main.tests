@@ -1,7 +1,7 @@
 // Runs the real main on a simulated machine. The tests in end_to_end/, which has a file for each
 // subject, share these helpers.
 import server/scenarios { CommandResult, read_file, run_command }
-import ./puzzle { last_level }
+import ./puzzle { Address, Level, generate, last_level }
 import ./town { name }
 
 pub fn with_game(scene: fn()) { scenarios.run(main, autostart: false, scene) }

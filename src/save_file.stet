@@ -3,28 +3,16 @@ import file_details
 import io
 import json
 import system { FsError }
-import ./puzzle { Address }
 import ./session { Save }
 
-pub type SaveError =
-  | unreadable(FsError)
-  | not_whole
-  | illegal_beats
-  | unfinished(Address)  // The options ask for another town, which would replace this game.
-  | in_use
-  | unwritable(FsError)
+pub type SaveError = unreadable(FsError) | not_whole | in_use | unwritable(FsError)
 
+// Each message follows the name of the file.
 pub SaveError is Shown {
   fn text(self) -> LogLine {
     match self {
       :unreadable(reason) => "can't be read: {reason}"
       :not_whole => "isn't a whole save"
-      :illegal_beats => "holds beats that the rules don't allow"
-      :unfinished(address) => {
-        advice: LogLine =
-          "Leave out --level and --town to resume it. Typing restart there gives it up."
-        "holds an unfinished game at level {address.level}, town {address.town_number}. {advice}"
-      }
       :in_use => "is in use by another game"
       :unwritable(reason) => "can't be written: {reason}"
     }

@@ -112,22 +112,24 @@ fn Session.restart(edit self) -> Text {
   scene(@game, @look)
 }
 
-pub fn Session.move_to(edit self, address: Address) -> Text {
+// Drops this game, and begins one in that town with the same stars and help.
+pub fn Session.move_to(edit self, address: Address) {
   claim identical(@card, old @card)
 
   @address = address
   @game = Game.new(generate(address))
-  @opening()
 }
 
 fn Session.next_town(edit self) -> Text {
   @move_to(Address(@address.level, @address.town_number +% 1))
+  @opening()
 }
 
 fn Session.next_level(edit self) -> Text {
   level = Level.of(@address.level + 1)
     else return "That was the last level, but the prairie is wide.\n{@next_town()}"
   @move_to(Address(level, @address.town_number))
+  @opening()
 }
 
 // A beat is played if the game isn't over and each of its dogs can bark. Otherwise it costs
