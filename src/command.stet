@@ -2,18 +2,19 @@
 import ./alarm { Beat }
 import ./town { DogId, dog_named }
 
-pub table Word | shortcut: Str? | meaning: Str {
-  wait         | "w"            | "let a beat pass in silence"
-  undo         | "u"            | "take back the last beat"
-  restart      | "r"            | "take back every beat"
-  hint         | none           | "suggest a beat, or say how far to go back"
-  answer       | none           | "show a schedule that saves the town"
-  map          | "m"            | "show the town again"
-  scores       | "s"            | "list the stars that each town has earned"
-  new          | none           | "play another town at this level"
-  next         | none           | "go on to the next level"
-  help         | none           | "show the rules and this list"
-  quit         | "q"            | "leave the game, as exit does too"
+// An alias is read just as the name is. A shortcut has a rule of its own, in `parse_shortcut`.
+pub table Word | alias: Str? | shortcut: Str? | meaning: Str {
+  wait         | none        | "w"            | "let a beat pass in silence"
+  undo         | none        | "u"            | "take back the last beat"
+  restart      | none        | "r"            | "take back every beat"
+  hint         | none        | none           | "suggest a beat, or say how far to go back"
+  answer       | none        | none           | "show a schedule that saves the town"
+  map          | none        | "m"            | "show the town again"
+  scores       | none        | "s"            | "list the stars that each town has earned"
+  new          | none        | none           | "play another town at this level"
+  next         | none        | none           | "go on to the next level"
+  help         | "?"         | none           | "show the rules and this list"
+  quit         | "exit"      | "q"            | "leave the game"
 }
 
 pub type Command =
@@ -26,7 +27,7 @@ pub type Command =
 const separators = ascii_set(" \t,")
 
 // Reads dogs' names, each of which is one letter.
-fn barkers(letters: Str) -> Command {
+fn parse_dogs(letters: Str) -> Command {
   var beat = Set<DogId>()
   for letter in letters.bytes {
     dog = dog_named(letter) else return :unknown
@@ -39,39 +40,54 @@ fn barkers(letters: Str) -> Command {
 
 // A word on its own is a command, or else dogs run together, as in "bd". Several words are a list
 // of dogs, as in "b d" or "B, C and H", so "m a p" makes three bark and "d bark" makes none.
-pub fn parse(line: Str, ready: [DogId] = []) -> Command {
-  // A shortcut's letter also names a dog, who may have to bark alone. Hints print dogs as capitals,
-  // so shortcuts are looked for before the line is lowercased.
-  typed = line.trim()
+fn parse_words(typed: Str) -> Command {
+  text = typed.lower_ascii()
+  words = text.split_in(separators).filter(word => not word.is_empty())
+  if words is [lone_word] {
+    for word in Word.all {
+      if word.name == lone_word or word.alias == lone_word { return :word(word) }
+    }
+
+    return parse_dogs(lone_word)
+  }
+
+  names = words.filter(word => word != "and")
+  if names.all(name => name.size == 1) { parse_dogs(names.join("")) } else { :unknown }
+}
+
+// A shortcut's letter also names a dog, who may have to bark alone. So only the lowercase letter is
+// a shortcut, since hints print dogs as capitals, and even that is ambiguous while its dog is
+// ready.
+fn parse_shortcut(typed: Str, ready: [DogId]) -> Command? {
   for word in Word.all {
     if word.shortcut != typed { continue }
     if dog_named(typed[0]) is some(dog) and ready.has(dog) { return :ambiguous(dog, word) }
     return :word(word)
   }
 
-  text = typed.lower_ascii()
-  words = text.split_in(separators).filter(word => not word.is_empty())
-  if words is [lone_word] {
-    if Word.from_name(lone_word) is some(word) { return :word(word) }
-    if lone_word == "?" { return :word(:help) }
-    if lone_word == "exit" { return :word(:quit) }
-    return barkers(lone_word)
-  }
-
-  names = words.filter(word => word != "and")
-  if names.all(name => name.size == 1) { barkers(names.join("")) } else { :unknown }
+  none
 }
 
-fn are_both(word: Word, shortcut: Str, spelling: Str) -> Bool {
-  parse(shortcut) == :word(word) and parse(spelling) == :word(word)
+// A line is a shortcut if it can be, and otherwise it's a command's word or some dogs. `ready`
+// lists the dogs that can bark now, and only decides whether a shortcut is ambiguous.
+pub fn parse(line: Str, ready: [DogId]) -> Command {
+  typed = line.trim()
+  parse_shortcut(typed, ready) else parse_words(typed)
+}
+
+fn both_parse_as(word: Word, shortcut: Str, spelling: Str) -> Bool {
+  parse(shortcut, ready: []) == :word(word) and parse(spelling, ready: []) == :word(word)
 }
 
 // Unless its dog is ready, a shortcut gives the very command that its word does.
-const shortcuts_are_their_words = are_both(:undo, "u", "undo")
-  and are_both(:restart, "r", "restart")
-  and are_both(:wait, "w", "wait")
-  and are_both(:map, "m", "map")
-  and are_both(:scores, "s", "scores")
-  and are_both(:quit, "q", "quit")
+//
+// This is a constant so that the build works it out by running `parse`, and the prover doesn't have
+// to reason about splitting text. The claim below is what fails if it comes out false.
+const shortcuts_are_their_words = both_parse_as(:undo, "u", "undo")
+  and both_parse_as(:restart, "r", "restart")
+  and both_parse_as(:wait, "w", "wait")
+  and both_parse_as(:map, "m", "map")
+  and both_parse_as(:scores, "s", "scores")
+  and both_parse_as(:quit, "q", "quit")
 
 claim shortcuts_are_their_words

@@ -2,15 +2,18 @@ import ./narration { help, listed }
 import ./samples { beat }
 import ./town { name }
 
-expect parse(each("ac", "A C", " c,a ", "a,\tC")) == :bark(beat("AC"))
-expect parse(each("map", " MAP ", "map,")) == :word(:map)
-expect parse("m a p") == :bark(beat("AMP"))
-expect parse(each("b and c", "B, AND C")) == :bark(beat("BC"))
-expect parse(each("and", "a n d", "a, d and n")) == :bark(beat("ADN"))
-expect parse(each("d bark", "undo b", "go back", "bc h", "b and b")) == :unknown
-expect parse("?") == :word(:help) and parse("exit") == :word(:quit)
-expect parse(each("", "  ", ",")) == :blank
-expect parse(each("aa", "a A", "a1", "é", "a-c")) == :unknown
+// What a line means while no dog is ready.
+fn meaning(line: Str) -> Command { parse(line, ready: []) }
+
+expect meaning(each("ac", "A C", " c,a ", "a,\tC")) == :bark(beat("AC"))
+expect meaning(each("map", " MAP ", "map,")) == :word(:map)
+expect meaning("m a p") == :bark(beat("AMP"))
+expect meaning(each("b and c", "B, AND C")) == :bark(beat("BC"))
+expect meaning(each("and", "a n d", "a, d and n")) == :bark(beat("ADN"))
+expect meaning(each("d bark", "undo b", "go back", "bc h", "b and b")) == :unknown
+expect meaning("?") == :word(:help) and meaning("exit") == :word(:quit)
+expect meaning(each("", "  ", ",")) == :blank
+expect meaning(each("aa", "a A", "a1", "é", "a-c")) == :unknown
 
 test "a shortcut is a lowercase letter with only spaces around it" {
   (letter, word) = each(
@@ -21,23 +24,25 @@ test "a shortcut is a lowercase letter with only spaces around it" {
     ("s", Word.scores),
     ("q", Word.quit),
   )
-  for line in ["{letter}", "  {letter} ", "\t{letter}\r"] { expect parse(line) == :word(word) }
+  for line in ["{letter}", "  {letter} ", "\t{letter}\r"] { expect meaning(line) == :word(word) }
   for line in [letter.upper_ascii(), "{letter},", "and {letter}"] {
-    expect parse(line) == :bark(beat(letter))
+    expect meaning(line) == :bark(beat(letter))
   }
 
-  expect parse("d {letter}") == :bark(beat("d{letter}"))
-  expect parse("{letter}{letter}") == :unknown and parse("{letter} 2") == :unknown
+  expect meaning("d {letter}") == :bark(beat("d{letter}"))
+  expect meaning("{letter}{letter}") == :unknown and meaning("{letter} 2") == :unknown
 }
 
 test "every other letter is a dog, even the first of hint, answer, new and next" {
-  for letter in "abcdefghijklnoptvxyz".chars { expect parse("{letter}") == :bark(beat("{letter}")) }
+  for letter in "abcdefghijklnoptvxyz".chars {
+    expect meaning("{letter}") == :bark(beat("{letter}"))
+  }
 }
 
 test "any dogs can be typed as the game lists them, or with spaces between" (dogs: Set<DogId>) {
   if dogs.is_empty() { return }
-  expect parse(listed(dogs.keys())) == :bark(dogs)
-  expect parse(dogs.map(dog => "{name(dog)}").join(each(" ", ",", ", ", " and "))) == :bark(dogs)
+  expect meaning(listed(dogs.keys())) == :bark(dogs)
+  expect meaning(dogs.map(dog => "{name(dog)}").join(each(" ", ",", ", ", " and "))) == :bark(dogs)
 }
 
 // The harm: a word that I typed beside some names is taken for more dogs, and they bark too.
@@ -49,7 +54,7 @@ test "among several words, a dog only barks if its letter stands alone" (
   if named.is_empty() or spelling.size < 2 { return }
   names = named.map(dog => "{name(dog)}").join(" ")
   word = spelling.map(dog => "{name(dog)}").join("")
-  command = parse(if is_first { "{word} {names}" } else { "{names} {word}" })
+  command = meaning(if is_first { "{word} {names}" } else { "{names} {word}" })
   expect command == if word == "AND" { :bark(named) } else { :unknown }
 }
 

@@ -4,7 +4,7 @@ import ./command { Word }
 import ./game { Game, can_be_saved }
 import ./picture { Look, draw, legend }
 import ./scorecard { Scorecard, Stars }
-import ./town { DogId, name }
+import ./town { DogId, dog_named, name }
 
 pub const introduction = """
   ONE BARK AT A TIME
@@ -36,11 +36,19 @@ const typing_notes = """
   shortcut acts as its word, as it always does once the game is won or lost.
   """
 
+// An alias is only mentioned if dogs could spell it, since it would win over them.
+fn help_row(word: Word) -> Text {
+  row = "  {word.name.pad_end(7)} {word.shortcut else " "}  {word.meaning}"
+  if word.alias is some(alias) and alias.bytes.all(letter => dog_named(letter) is not none) {
+    return "{row}, as {alias} does too"
+  }
+
+  row
+}
+
 pub fn help() -> Text {
   var text = "{rules}\n\n  b d        make B and D bark together (bd works too)\n"
-  for word in Word.all {
-    text.add("  {word.name.pad_end(7)} {word.shortcut else " "}  {word.meaning}\n")
-  }
+  for word in Word.all { text.add("{help_row(word)}\n") }
 
   "{text}\n{typing_notes}\n\n{legend}"
 }

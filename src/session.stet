@@ -66,13 +66,13 @@ pub fn Session.read(self, line: Str) -> Command {
 
   // Only such a letter is refused. Any other line means what it would if no dog were ready.
   claim if result is :ambiguous(dog, word) {
-    parse(line) == :word(word)
+    parse(line, ready: []) == :word(word)
       and typed.size == 1
       and dog_named(typed[0]) == dog
       and @game.outcome() is :playing
       and @game.alarm.refusal(dog) is none
   } else {
-    result == parse(line)
+    result == parse(line, ready: [])
   }
 
   parse(line, @game.ready())

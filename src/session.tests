@@ -484,7 +484,8 @@ test "a save whose beats break a rule isn't resumed" {
     ("d c g wait", false),           // The game is won.
     ("wait wait wait wait", false),  // The hawk has landed.
   )
-  beats = lines.words().map(line => if parse(line) is :bark(beat) { beat } else { Set() })
+  beats =
+    lines.words().map(line => if parse(line, ready: []) is :bark(beat) { beat } else { Set() })
   expect (Session.resume(Save { ..Session.new(Address(1, 10)).save(), beats }) is not none)
     == is_allowed
 }
