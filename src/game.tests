@@ -2,6 +2,7 @@ import random
 import ./alarm { Refusal }
 import ./model { Model }
 import ./puzzle { Address, Level, generate, last_level }
+import ./random_play { played_at_random }
 import ./samples { beat, triangle }
 
 fn game_after(beats: [Str]) -> Game {
@@ -46,15 +47,14 @@ test "a player who asks for a plan on every beat wins, and never has to go back"
 test "after any play, a plan spends the fewest barks that the model can" (seed: u32) {
   var rng = random.new(seed), game = Game.new(generate(Address(Level(rng.between(1, 3)), seed)))
   var model = Model.new(game.alarm.town), spent = 0
-  while game.outcome() is :playing {
+  careless = played_at_random(game.alarm.town, game.beats_left(), edit rng, chance: 0.8)
+  for barkers in careless.beats {
     fewest = model.fewest_barks(game.beats_left()) else break
     plan = game.plan()
     expect plan.beats_kept == game.alarm.beats.size and plan.win.bark_count() == spent + fewest
 
-    barkers =
-      game.alarm.town.everyone().filter(dog => game.alarm.refusal(dog) is none and rng.chance(0.8))
-    game.bark(Set.of(barkers))
-    model.bark(barkers)
+    game.bark(barkers)
+    model.bark(barkers.keys())
     spent += barkers.size
   }
 }

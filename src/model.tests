@@ -1,6 +1,7 @@
 // The rules once more, written from SPEC.md and NOTES.md for the tests to compare with. It keeps
 // state where Alarm keeps history, and has to stay apart from the game's code: it uses a Town's
 // fields, and none of its methods.
+import ./alarm { Beat }
 import ./solver { Habit }
 import ./town { DogId, Town }
 
@@ -55,6 +56,12 @@ pub fn Model.bark(edit self, barkers: [DogId]) {
   }
 
   for barker in barkers { @breath[barker] -= 1 }
+}
+
+pub fn model_after(town: Town, beats: [Beat]) -> Model {
+  var model = Model.new(town)
+  for beat in beats { model.bark(beat.keys()) }
+  model
 }
 
 // The dogs that can bark, and that someone who needs the warning would hear.

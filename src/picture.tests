@@ -1,8 +1,9 @@
 import random
-import ./landscape { Plot, random_town }
+import ./landscape { random_town }
 import ./map_reading { expect_true_map }
 import ./puzzle { Address, Level, generate, last_level }
-import ./samples { played, sketch, triangle }
+import ./random_play { played_at_random }
+import ./samples { largest_plot, played, sketch, triangle }
 import ./town { Town }
 
 const no_news = News { barkers: [], warned: [], confused: [] }
@@ -59,24 +60,22 @@ test "a bark is marked whichever way it goes, but not on its way to a dog that w
   expect not draw(again, again.news(1)).contains("*")
 }
 
-test "on every beat of a winning game, the map tells the truth and fits 80 columns" {
-  set_time_limit(120s)
-  solution = generate(Address(Level(each(1..=last_level)), u32(each(0..4)))).solution
-  for at in 0..solution.beats.size {
-    alarm = solution.after(at + 1)
+fn expect_true_maps(game: Alarm) {
+  for at in 0..game.beats.size {
+    alarm = game.after(at + 1)
     expect_true_map(draw(alarm, alarm.news(at)), alarm.town, alarm.beats)
   }
 }
 
+test "on every beat of a winning game, the map tells the truth and fits 80 columns" {
+  set_time_limit(120s)
+  expect_true_maps(generate(Address(Level(each(1..=last_level)), u32(each(0..4)))).solution)
+}
+
 test "so does the map of any town, however badly it's played" (seed: u32) {
   var rng = random.new(seed)
-  plot = Plot { columns: 6, rows: 5, dog_count: 26, ridge_count: 4 }
-  var alarm = Alarm.new(random_town(plot, edit rng))
-  for at in 0..5 {
-    ready = alarm.town.everyone().filter(dog => alarm.refusal(dog) is none)
-    alarm.bark(Set.of(ready.filter(_ => rng.chance(0.7))))
-    expect_true_map(draw(alarm, alarm.news(at)), alarm.town, alarm.beats)
-  }
+  town = random_town(largest_plot, edit rng)
+  expect_true_maps(played_at_random(town, 5, edit rng))
 }
 
 test "color changes none of the characters" {

@@ -1,5 +1,6 @@
-// Small towns for the tests, and a short way to write dogs' names.
+// Towns for the tests, and a short way to write dogs' names.
 import ./alarm { Alarm }
+import ./puzzle { last_level, lesson }
 import ./town { Breath, Dog, DogId, Ridge, Spot, Town, dog_named }
 
 // Reads a town from rows in which each digit is a dog's breath, and its column is the mound's x.
@@ -32,6 +33,9 @@ pub fn ids(letters: Str) -> List<DogId> { letters.bytes.map(letter => id(letter)
 //  B C
 // D E F    Only B reaches D, and only C reaches F, but both of them reach E.
 pub fn triangle() -> Town { sketch(["  1", " 2 1", "0 0 0"]) }
+
+// Its towns have a dog for every letter.
+pub const largest_plot = lesson(last_level).plot
 
 pub fn beat(letters: Str) -> Set<DogId> { Set.of(ids(letters)) }
 

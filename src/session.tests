@@ -2,8 +2,9 @@ import random
 import ./command { Word }
 import ./game { Outcome }
 import ./map_reading { expect_true_map }
-import ./model { Model, spelled_out }
+import ./model { Model, model_after, spelled_out }
 import ./puzzle { Puzzle }
+import ./random_play { played_at_random }
 import ./samples { ids, sketch, triangle }
 import ./town { DogId, Town }
 
@@ -99,12 +100,6 @@ fn letters(dogs: [DogId]) -> Text {
 
 // Writes each list such as "A, B and C" as "A B C".
 fn unpunctuated(text: Str) -> Text { text.replace(",", "").replace(" and ", " ") }
-
-fn model_after(town: Town, beats: [Beat]) -> Model {
-  var model = Model.new(town)
-  for beat in beats { model.bark(beat.keys()) }
-  model
-}
 
 fn ready_dogs(model: Model) -> List<DogId> {
   model.dogs().filter(dog => model.is_warned[dog] and model.breath[dog] > 0)
@@ -213,12 +208,11 @@ fn expect_true_letters(session: Session) {
   }
 }
 
-// Returns each position of a game in which most of the ready dogs bark on each beat.
+// Plays a fresh game at random to its end, and returns each position, beginning with `start`.
 fn random_game(start: Session, seed: Int) -> List<Session> {
   var session = copy start, rng = random.new(seed), positions: List<Session> = [start]
-  while session.game.outcome() is :playing {
-    ready = ready_dogs(model_after(session.game.alarm.town, session.game.alarm.beats))
-    _ = session.respond(:bark(Set.of(ready.filter(_ => rng.chance(0.7)))))
+  for beat in played_at_random(start.game.alarm.town, start.game.beats_left(), edit rng).beats {
+    _ = session.respond(:bark(beat))
     positions.push(session)
   }
 
@@ -309,13 +303,7 @@ test "the hints also rescue a player who has barked at random" {
   start = Session.new(Address(Level(each(1..=last_level)), 2))
   var went_back = 0, went_on = 0
   for seed in 0..20 {
-    var session = copy start, rng = random.new(seed)
-    for _ in 0..=seed % session.game.puzzle.last_beat() {
-      alarm = session.game.alarm
-      ready = alarm.town.everyone().filter(dog => alarm.refusal(dog) is none)
-      _ = session.respond(:bark(Set.of(ready.filter(_ => rng.chance(0.7)))))
-    }
-
+    var session = copy random_game(start, seed)[1 + seed % start.game.puzzle.last_beat()]
     if follow_hints(edit session).has("undo") { went_back += 1 } else { went_on += 1 }
   }
 

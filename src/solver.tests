@@ -1,8 +1,9 @@
 import random
 import ./landscape { Plot, random_town }
-import ./model { Model }
+import ./model { Model, model_after }
 import ./puzzle { Address, Level, generate, last_level }
-import ./samples { beat, played, sketch, triangle }
+import ./random_play { played_at_random, played_by }
+import ./samples { beat, largest_plot, played, sketch, triangle }
 
 // Plays each set of the dogs that can bark, including none.
 fn every_next_beat(alarm: Alarm) -> List<Alarm> {
@@ -35,16 +36,17 @@ fn small_town(edit rng: random.Rng) -> Town {
   Town { ..sketch(rows.map(row => row[..]), ridges), lookout: DogId(rng.below(9)) }
 }
 
+// A small town after up to two beats, with up to three barkers on each.
+fn small_game(seed: Int) -> Alarm {
+  var rng = random.new(seed)
+  town = small_town(edit rng)
+  played_by(town, seed % 3, ready => rng.sample(ready, 1 + rng.below(3)))
+}
+
 test "agrees with trying everything, from the start and from partway through" {
   var wins = 0, losses = 0
   for seed in 0..120 {
-    var rng = random.new(seed)
-    var alarm = Alarm.new(small_town(edit rng))
-    for _ in 0..seed % 3 {
-      ready = alarm.town.everyone().filter(dog => alarm.refusal(dog) is none)
-      alarm.bark(Set.of(rng.sample(ready, 1 + rng.below(3))))
-    }
-
+    alarm = small_game(seed)
     fewest =
       [0, 1, 2, 3, 4].first_where(last => last >= alarm.beats.size and can_win_plainly(alarm, last))
     expect finish(alarm, 4).map(done => done.beats.size) == fewest
@@ -65,13 +67,7 @@ test "spends no more barks than trying everything does" {
   set_time_limit(120s)
   var savings = 0
   for seed in 0..120 {
-    var rng = random.new(seed)
-    var alarm = Alarm.new(small_town(edit rng))
-    for _ in 0..seed % 3 {
-      ready = alarm.town.everyone().filter(dog => alarm.refusal(dog) is none)
-      alarm.bark(Set.of(rng.sample(ready, 1 + rng.below(3))))
-    }
-
+    alarm = small_game(seed)
     fewest = fewest_barks_plainly(alarm, 4)
     expect finish_with_fewest_barks(alarm, 4).map(done => done.bark_count()) == fewest
     if finish(alarm, 4).map(done => done.bark_count()) != fewest { savings += 1 }
@@ -156,9 +152,11 @@ test "agrees with trying everything that a habit allows" {
 // limit the beats, so the search has to try each one that they allow.
 test "the search tries just the beats that a habit allows, in any position" (seed: u32) {
   var rng = random.new(seed)
-  town = random_town(Plot { columns: 6, rows: 5, dog_count: 26, ridge_count: 1 }, edit rng)
-  var alarm = Alarm.new(town), model = Model.new(town)
-  for _ in 0..5 {
+  town = random_town(Plot { ..largest_plot, ridge_count: 1 }, edit rng)
+  game = played_at_random(town, 5, edit rng)
+  for at in 0..game.beats.size {
+    alarm = game.after(at)
+    model = model_after(town, alarm.beats)
     for habit in [Habit.all_at_once, Habit.greedy, Habit.no_collisions] {
       tried = Search.new(town, habit).choices(position_of(alarm)).map(chorus => chorus.barkers)
       allowed = model.choices(habit).map(barkers => pack_where(town, dog => barkers.has(dog)))
@@ -166,10 +164,6 @@ test "the search tries just the beats that a habit allows, in any position" (see
       // A silent beat changes nothing but the time, so it's left out.
       expect tried.filter(pack => pack != 0).sorted() == allowed.filter(pack => pack != 0).sorted()
     }
-
-    barkers = town.everyone().filter(dog => alarm.refusal(dog) is none and rng.chance(0.7))
-    alarm.bark(Set.of(barkers))
-    model.bark(barkers)
   }
 }
 
@@ -181,13 +175,9 @@ test "agrees with the model partway through games of 26 dogs and 7 beats" {
 
   var wins = 0, losses = 0
   for seed in 0..40 {
-    var rng = random.new(seed), alarm = Alarm.new(town), model = Model.new(town)
-    for _ in 0..=seed % 4 {
-      barkers = alarm.town.everyone().filter(dog => alarm.refusal(dog) is none and rng.chance(0.7))
-      alarm.bark(Set.of(barkers))
-      model.bark(barkers)
-    }
-
+    var rng = random.new(seed)
+    alarm = played_at_random(town, 1 + seed % 4, edit rng)
+    model = model_after(town, alarm.beats)
     fewest = model.fewest_beats(7 - alarm.beats.size)
     expect finish(alarm, 7).map(done => done.beats.size - alarm.beats.size) == fewest
     expect finish_with_fewest_barks(alarm, 7).map(done => done.bark_count() - alarm.bark_count())
