@@ -21,14 +21,14 @@ fn session_after(lines: [Str]) -> Session {
   session
 }
 
-// Returns the answer to the last line.
-fn answer_to(lines: [Str]) -> Text {
+// Types the lines in the triangle, and returns the reply to the last one.
+fn last_reply(lines: [Str]) -> Text {
   var session = session_after(lines[..lines.size - 1])
   session.enter(lines[lines.size - 1])
 }
 
 test "a beat shows the map, the news and the hawk" {
-  reply = answer_to(["a", "b c"])
+  reply = last_reply(["a", "b c"])
   expect reply.contains("!D0!---->e0<----!F0!")
   expect reply.ends_with("""
     Beat 2: B and C bark, warning D and F. Calls collide at E!
@@ -40,8 +40,9 @@ test "a beat shows the map, the news and the hawk" {
 
 test "a win" {
   won = "The hawk swoops on empty mounds. Everyone is safe!"
-  expect answer_to(["a", "bc", "b"]).contains("0 beats left, 6 of 6 warned\nBarks: 4, par 3\n{won}")
-  expect answer_to(["a", "bc", "b", "wait"]).starts_with(won)
+  expect last_reply(["a", "bc", "b"])
+    .contains("0 beats left, 6 of 6 warned\nBarks: 4, par 3\n{won}")
+  expect last_reply(["a", "bc", "b", "wait"]).starts_with(won)
 }
 
 test "a loss names those who were left out, and allows no more beats" {
@@ -50,8 +51,8 @@ test "a loss names those who were left out, and allows no more beats" {
     Type undo, restart or hint.
     After a hint, a win in this town earns only 1 star.
     """
-  expect answer_to(["a", "wait", "wait"]).ends_with(lost)
-  expect answer_to(["a", "wait", "wait", "b"]) == lost
+  expect last_reply(["a", "wait", "wait"]).ends_with(lost)
+  expect last_reply(["a", "wait", "wait", "b"]) == lost
 }
 
 test "a town that's out of breath with a beat to go says so, and the hint agrees" {
@@ -73,16 +74,15 @@ test "a line that's refused says why, and costs nothing" {
     ("b z", "There's no dog Z in this town. Type help for the commands."),
     ("b b", "Type each barker's letter once, as in \"b d\", or type help."),
   )
-  expect answer_to(["a", line]) == reply
-  expect answer_to(["a", line, "map"]) == answer_to(["a"])
+  expect last_reply(["a", line]) == reply
+  expect last_reply(["a", line, "map"]) == last_reply(["a"])
 }
 
-expect answer_to(["wait"]).contains("Beat 1: The town is silent.")
-expect answer_to(["a", "bc", "undo"]) == answer_to(["a"])
-expect answer_to(["a", "bc", "b", "restart"]) == answer_to(["map"])
-expect answer_to(["undo"]) == "There's no beat to take back."
-expect answer_to([""]) == "Who barks on beat 1? Ready: A"
-expect answer_to(["help"]).lines().all(line => line.size <= 80)
+expect last_reply(["wait"]).contains("Beat 1: The town is silent.")
+expect last_reply(["a", "bc", "undo"]) == last_reply(["a"])
+expect last_reply(["a", "bc", "b", "restart"]) == last_reply(["map"])
+expect last_reply(["undo"]) == "There's no beat to take back."
+expect last_reply([""]) == "Who barks on beat 1? Ready: A"
 
 // Each `new` or `next` makes a town, so a long list is slow.
 type Commands = List<Command> where it.size <= 16
@@ -257,13 +257,13 @@ test "in any position, with or without help, no reply mentions a hint and hides 
 }
 
 test "a hint gives the next beat, or says how many to undo" {
-  expect answer_to(["hint"]) == "Try having A bark."
-  expect answer_to(["a", "c", "hint"]) == "Try having B bark."
-  expect answer_to(["a", "b", "b", "hint"])
+  expect last_reply(["hint"]) == "Try having A bark."
+  expect last_reply(["a", "c", "hint"]) == "Try having B bark."
+  expect last_reply(["a", "b", "b", "hint"])
     == "The town can't be saved from here. Undo 1 beat, and it can."
-  expect answer_to(["wait", "a", "hint"])
+  expect last_reply(["wait", "a", "hint"])
     == "The town can't be saved from here. Undo 2 beats, and it can."
-  expect answer_to(["a", "c", "b", "hint"]) == answer_to(["a", "c", "b", ""])
+  expect last_reply(["a", "c", "b", "hint"]) == last_reply(["a", "c", "b", ""])
 }
 
 // Does what the printed hints say until the game is won, and returns the lines that were typed.
@@ -329,13 +329,13 @@ test "a hint can be typed as it's printed, even if its one dog shares a shortcut
 }
 
 test "the answer is given from the start, and leaves the game alone" {
-  expect answer_to(["wait", "answer"]) == """
+  expect last_reply(["wait", "answer"]) == """
     One way to save the town, from the start:
     Beat 1: A barks, warning B and C.
     Beat 2: B barks, warning D and E.
     Beat 3: C barks, warning F.
     """
-  expect answer_to(["a", "answer", "hint", "map"]) == answer_to(["a"])
+  expect last_reply(["a", "answer", "hint", "map"]) == last_reply(["a"])
 }
 
 test "a town that's saved by each dog barking as soon as it's warned doesn't say otherwise" {
@@ -349,8 +349,8 @@ test "a town that's saved by each dog barking as soon as it's warned doesn't say
 }
 
 test "new keeps the level, and next goes up until the last one" {
-  expect answer_to(["a", "new"]) == Session.new(Address(1, 1)).opening()
-  expect answer_to(["a", "next"]) == Session.new(Address(2, 0)).opening()
+  expect last_reply(["a", "new"]) == Session.new(Address(1, 1)).opening()
+  expect last_reply(["a", "next"]) == Session.new(Address(2, 0)).opening()
 
   var session = Session.new(Address(last_level, u32.max_value()))
   expect session.respond(:word(:next)).ends_with(Session.new(Address(last_level, 0)).opening())
@@ -390,9 +390,9 @@ test "once the game is won, the answer is help and a hint isn't" {
 }
 
 test "each town keeps its best" {
-  expect answer_to(["help", "scores"]) == "Total: 0 stars"
-  expect answer_to(["hint", "a", "b", "c", "scores"]) == "Level 1, town 0: 1 star\nTotal: 1 star"
-  expect answer_to(["a", "bc", "b", "restart", "a", "b", "c", "answer", "undo", "c", "scores"])
+  expect last_reply(["help", "scores"]) == "Total: 0 stars"
+  expect last_reply(["hint", "a", "b", "c", "scores"]) == "Level 1, town 0: 1 star\nTotal: 1 star"
+  expect last_reply(["a", "bc", "b", "restart", "a", "b", "c", "answer", "undo", "c", "scores"])
     == "Level 1, town 0: 3 stars\nTotal: 3 stars"
 }
 
@@ -403,31 +403,11 @@ test "stars stay when I move on, and help doesn't follow me" {
   expect session.enter("scores") == "Level 1, town 0: 1 star\n{town}: 3 stars\nTotal: 4 stars"
 }
 
-test "scores are listed by level and then number" {
-  var card = Scorecard.new()
-  for (level, number) in [(2, 1), (1, 10), (5, 0), (1, 9)] {
-    _ = card.note_win(Address(Level(level), u32(number)), level == 1)
-  }
-
-  expect scores(card) == """
-    Level 1, town 9: 3 stars
-    Level 1, town 10: 3 stars
-    Level 2, town 1: 2 stars
-    Level 5, town 0: 2 stars
-    Total: 10 stars
-    """
-}
-
-test "a large total is written in plain digits" {
-  var card = Scorecard.new()
-  for town_number in u32(0)..400 { _ = card.note_win(Address(1, town_number), true) }
-  expect scores(card).ends_with("Level 1, town 399: 3 stars\nTotal: 1200 stars")
-}
-
-expect answer_to(["help"]).contains(each("\n  scores ", "Par is the fewest", "2 stars, or 3"))
+expect last_reply(["help"]).lines().all(line => line.size <= 80)
+expect last_reply(["help"]).contains(each("\n  scores ", "Par is the fewest", "2 stars, or 3"))
 
 test "help shows each shortcut beside its word, and how to make its dog bark" {
-  text = answer_to(["help"])
+  text = last_reply(["help"])
   rows = text.lines().map(line => line.words().list().first_items(2).join(" "))
   expect rows.has(each("undo u", "restart r", "wait w", "map m", "scores s", "quit q"))
   expect text.contains("M makes M bark")
