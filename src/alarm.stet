@@ -73,7 +73,7 @@ pub fn Alarm.is_warned(self, dog: DogId) -> Bool {
 }
 
 pub fn Alarm.is_everyone_warned(self) -> Bool {
-  claim result == every dog in 0..@town.dogs.size { has_been_told(@town, @beats, dog) }
+  claim result == is_safe(self)
 
   @town.everyone().all(dog => @is_warned(dog))
 }

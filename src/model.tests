@@ -1,6 +1,6 @@
-// The rules once more, written from SPEC.md and NOTES.md for the tests to compare with. It keeps
-// state where Alarm keeps history, and has to stay apart from the game's code: it uses a Town's
-// fields, and none of its methods.
+// The rules once more, as SPEC.md, README.md and NOTES.md give them, for the tests to compare with.
+// It keeps state where Alarm keeps history, and has to stay apart from the game's code: it uses a
+// Town's fields, and none of its methods.
 import ./alarm { Beat }
 import ./solver { Habit }
 import ./town { DogId, Town }
@@ -138,7 +138,8 @@ pub fn Model.fewest_barks(self, beat_count: Int) -> Int? {
   costs.filter_map((state, cost) => if state.0.has(false) { none } else { cost }).min()
 }
 
-// This is written out from the ticket, apart from the table of words.
+// The word that each shortcut stands for. It's kept apart from the `Word` table, so that a slip
+// there fails a test.
 pub table spelled_out(line: Str) -> Str? {
   "u"  => "undo"
   "r"  => "restart"

@@ -1,6 +1,6 @@
 // The levels, and the choice of a town that's worth playing at each.
 import random
-import ./alarm { Alarm, barks_are_few, barks_in, has_been_told, is_win_from }
+import ./alarm { Alarm, barks_are_few, barks_in, is_safe, is_win_from }
 import ./landscape { Plot, random_town }
 import ./solver { Habit, can_win_by_habit, finish, finish_with_fewest_barks }
 import ./town { Town }
@@ -72,9 +72,7 @@ pub fn lesson(level: Level) -> Lesson { lessons[level - 1] }
 // A town, and a game in which it was saved at par. That game is an Alarm, so it kept every rule.
 pub type Puzzle { pub readonly solution: Alarm }
   // Every town can be saved before the hawk lands.
-  claim every dog in 0..@solution.town.dogs.size {
-    has_been_told(@solution.town, @solution.beats, dog)
-  }
+  claim is_safe(@solution)
   // There's no beat to spare.
   claim every game: Alarm {
     if is_win_from(game, @solution.town, []) { game.beats.size >= @solution.beats.size }

@@ -147,7 +147,7 @@ spec fn stars_for(game: Game, has_had_help: Bool) -> Int {
 }
 
 pub fn Session.respond(edit self, command: Command) -> Text {
-  // A game is only its puzzle and its beats, so this says all that a command leaves behind.
+  // Each command leaves these beats. The claims after this one cover the town, help and stars.
   spec was = old @game.alarm.beats
   claim match command {
     :bark(beat) => identical(@game.alarm.beats, after_beat(old @game, beat))

@@ -338,7 +338,9 @@ test "the answer is given from the start, and leaves the game alone" {
   expect last_reply(["a", "answer", "hint", "map"]) == last_reply(["a"])
 }
 
-test "a town that's saved by each dog barking as soon as it's warned doesn't say otherwise" {
+// Level 1 once advised "If every dog barks as soon as it can, the hawk wins", which is false in
+// this town. It's easily taken to mean the same as today's advice, so this keeps it from returning.
+test "level 1 doesn't warn against each dog barking once when it's warned, since that can win" {
   var session = Session.new(Address(1, 14))
   opening = session.opening()
   expect opening.ends_with("Ready: H")

@@ -298,10 +298,7 @@ fn shortest_win(alarm: Alarm, beats_left: Int, barks_left: Int) -> List<Pack>? {
 // played.
 pub fn finish(start: Alarm, last_beat: Size, most_barks: Int = any_barks) -> Alarm? {
   claim if result is some(done) {
-    done.town == start.town
-      and start.beats.size <= done.beats.size <= last_beat
-      and identical(done.beats[..start.beats.size], start.beats)
-      and every dog in 0..done.town.dogs.size { has_been_told(done.town, done.beats, dog) }
+    is_win_from(done, start.town, start.beats) and done.beats.size <= last_beat
   }
 
   // No win is missed, and none is quicker.

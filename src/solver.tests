@@ -112,7 +112,7 @@ test "a greedy player can win by wasting a bark, which rules out a tempting beat
   expect can_win_by_habit(town, :greedy, 5)
 }
 
-// The same search as above, for a player who keeps to a habit.
+// Like `can_win_plainly`, but for a player who keeps to a habit.
 fn can_win_plainly_by(habit: Habit, alarm: Alarm, last_beat: Int) -> Bool {
   if alarm.is_everyone_warned() { return true }
   if alarm.beats.size == last_beat { return false }
