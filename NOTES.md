@@ -30,10 +30,8 @@ None.
     every beat too, even of a won game, unless that game is won and an option asks for another town.
 
 ## Other rules that a player would notice
-- A dog has up to two barks for the whole game, and resting gives none back. One with no breath
-  can't bark, and still has to be warned.
-- The map marks the latest beat's collisions, and those barks that reached a dog who needed one.
-- `?` means `help`.
+- Resting gives no breath back. A dog with no breath still has to be warned.
+- The map marks a bark only on its way to a dog who needed one.
 - Only spaces and tabs may surround a shortcut, so `m,` is the dog.
 - A misspelled command is read as dogs run together, so it plays a beat if all of them are ready.
 - In a line of several words, each is one dog's letter or `and`, so `B, C and H` can be typed as a
