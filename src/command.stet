@@ -44,10 +44,8 @@ fn parse_words(typed: Str) -> Command {
   text = typed.lower_ascii()
   words = text.split_in(separators).filter(word => not word.is_empty())
   if words is [lone_word] {
-    for word in Word.all {
-      if word.name == lone_word or word.alias == lone_word { return :word(word) }
-    }
-
+    if Word.from_name(lone_word) is some(word) { return :word(word) }
+    if Word.all.first_where(word => word.alias == lone_word) is some(word) { return :word(word) }
     return parse_dogs(lone_word)
   }
 
