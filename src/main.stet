@@ -27,47 +27,41 @@ fn play<E>(take session: Session, show: fn(Str, Session) -> Bool fails E) {
   }
 }
 
-fn play_without_save(options: Options) -> u8 {
+fn play_without_save(options: Options) {
   play(start_afresh(options, look()), (text, _) => {
     Console.print(text)
     true
-  }) catch e {
-    return io.report(2, "bark: {e}")
-  }
-
-  0
+  })
 }
 
 // The session is saved before each reply, and the reply is flushed, so that the save is never more
 // than one reply ahead of the screen. If a reply is lost, play has to stop.
-fn play_with_save(options: Options, name: cli.File) -> u8 {
+fn play_with_save(options: Options, path: Path) {
   // If the game refuses to start, nothing is printed and the save isn't written.
   claim before Console.print(_) { start returned _ }
   claim before SaveFile.keep(_, _) { start returned _ }
 
-  {
-    var (file, saved) = SaveFile.open(name.path())
-    play(start(options, saved, look()), (text, session) => {
-      file.keep(session.save())
-      Console.print(text)
-      Stdout.flush() is :done
-    })
-  } catch e {
-    return match e {
-      io.Error(reason) => io.report(2, "bark: {reason}")
-      SaveError(reason) => io.report(2, "bark: {name} {reason}")
-      StartError(reason) => io.report(2, "bark: {name} {reason}")
-    }
-  }
-
-  0
+  var (file, saved) = SaveFile.open(path)
+  play(start(options, saved, look()), (text, session) => {
+    file.keep(session.save())
+    Console.print(text)
+    Stdout.flush() is :done
+  })
 }
 
 fn main() -> u8 {
   options = cli.read<Options>("bark") catch e { return cli.report(e) }
   if options.save is some(name) {
-    play_with_save(options, name)
+    play_with_save(options, name.path()) catch e {
+      return match e {
+        io.Error(reason) => io.report(2, "bark: {reason}")
+        SaveError(reason) => io.report(2, "bark: {name} {reason}")
+        StartError(reason) => io.report(2, "bark: {name} {reason}")
+      }
+    }
   } else {
-    play_without_save(options)
+    play_without_save(options) catch e { return io.report(2, "bark: {e}") }
   }
+
+  0
 }
